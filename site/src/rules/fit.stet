@@ -1,0 +1,96 @@
+// Fits a sheet to its pins by least squares, and finds the pin that agrees least.
+import ./pose { Point, Pose, origin }
+
+// Wrong pins can ask for a sheet the size of a dot. It stops at these, and the pins take the
+// strain.
+pub const smallest_scale = 0.5
+pub const largest_scale = 2.5
+
+// A pin as the fit sees it: a point of the sheet, and where that point ought to land.
+pub data Link { from: Point, to: Point }
+
+// Errors are whole millimeters, so that rounding noise can't move the flag between equal pins.
+pub fn Link.error_mm(self, pose: Pose) -> Int {
+  ((pose.apply(@from) - @to).length() * 10.0).round().to_int_clamped(0)
+}
+
+pub type Fit {
+  pub readonly pose: Pose,
+  pub readonly errors_mm: List<Int>,
+  pub readonly flagged: Int?,
+}
+  // If there's any pin then one is flagged, and no pin has a larger error than that one.
+  claim (@flagged is none) == @errors_mm.is_empty()
+  claim if @flagged is some(worst) {
+    0 <= worst < @errors_mm.size and every error in @errors_mm { error <= @errors_mm[worst] }
+  }
+
+// With no pins the sheet stays in its `resting` pose. One pin only slides it, and two or more
+// decide its turn and scale as well.
+pub fn Fit.new(links: [Link], resting: Pose) -> Fit {
+  claim result.errors_mm.size == links.size
+  claim every i in 0..links.size { result.errors_mm[i] == links[i].error_mm(result.pose) }
+
+  pose = match links {
+    [] => resting
+    [only] => resting.putting(only.from, only.to)
+    else => least_squares(links)
+  }
+
+  errors_mm = links.map(link => link.error_mm(pose))
+  Fit { pose, errors_mm, flagged: last_largest(errors_mm) }
+}
+
+// The best pose puts the middle of the pins on the middle of their targets. About those middles,
+// the summed dot and cross products are the cosine and sine of the best turn, times a length that
+// gives the best scale.
+fn least_squares(links: [Link]) -> Pose {
+  from_middle = middle(links.map(link => link.from))
+  to_middle = middle(links.map(link => link.to))
+  var along = 0.0, across = 0.0, spread = 0.0
+  for link in links {
+    (from, to) = (link.from - from_middle, link.to - to_middle)
+    along += from.dot(to)
+    across += from.cross(to)
+    spread += from.length_squared()
+  }
+
+  scale = if spread > 0.0 { along.hypot(across) / spread } else { 1.0 }
+  turned = Pose {
+    degrees: across.atan2(along).to_degrees(),
+    scale: scale.clamp(smallest_scale, largest_scale),
+  }
+
+  turned.putting(from_middle, to_middle)
+}
+
+fn middle(points: [Point]) -> Point {
+  var total = origin
+  for at in points { total += at }
+  total / F64(points.size)
+}
+
+// A tie goes to the last, which is the newest pin.
+fn last_largest(errors: [Int]) -> Int? {
+  if errors.is_empty() { return none }
+  var worst = 0
+  for i, error in errors {
+    if error >= errors[worst] { worst = i }
+  }
+
+  worst
+}
+
+pub type Strain = snug | doubtful | strained
+
+// No surveyor is exact, so even a true pin is a few centimeters out.
+pub table strain_of(error_mm: Int) -> Strain {
+  ..=150     => :snug
+  151..=1000 => :doubtful
+  else       => :strained
+}
+
+// Two pins can nearly always be satisfied, so it takes a third to show that they're right.
+pub fn Fit.is_settled(self) -> Bool {
+  @errors_mm.size >= 3 and @errors_mm.all(error => strain_of(error) == :snug)
+}

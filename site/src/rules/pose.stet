@@ -1,0 +1,40 @@
+// How a sheet lies. Lengths are in centimeters, y runs down, and angles run clockwise, as in SVG.
+import json { Json }
+import vectors { Vec2 }
+
+pub type Point = Vec2<F64>
+
+pub fn point(x: F64, y: F64) -> Point { Vec2 { x, y } }
+
+pub const origin = point(0.0, 0.0)
+
+// A pose scales evenly about the origin, turns about it, and then slides. It has no way to say
+// "stretch", "shear" or "mirror", so no fit can do those.
+pub data Pose { shift: Point = origin, degrees: F64 = 0.0, scale: F64 = 1.0 }
+pub Pose is Json
+
+pub fn Pose.apply(self, at: Point) -> Point {
+  angle = @degrees.to_radians()
+  at.rotate(point(angle.cos(), angle.sin())) * @scale + @shift
+}
+
+// The one pose that does `first` and then this one.
+pub fn Pose.after(self, first: Pose) -> Pose {
+  Pose {
+    shift: @apply(first.shift),
+    degrees: shortest_turn(@degrees + first.degrees),
+    scale: @scale * first.scale,
+  }
+}
+
+pub fn Pose.inverse(self) -> Pose {
+  Pose { degrees: -@degrees, scale: 1.0 / @scale }.putting(@shift, origin)
+}
+
+// The same turn and scale, slid so that `from` lands on `to`.
+pub fn Pose.putting(self, from: Point, to: Point) -> Pose {
+  Pose { ..self, shift: @shift + to - @apply(from) }
+}
+
+// The same angle, between -180 and 180.
+pub fn shortest_turn(degrees: F64) -> F64 { (degrees + 180.0).floor_mod(360.0) - 180.0 }
