@@ -1,0 +1,74 @@
+// The ground under the house, in whole centimeters from the top left corner of today's grid.
+import ./pose { Point, point }
+
+pub const columns = 9
+pub const rows = 6
+pub const cell_size = 200
+
+pub data Spot { x: Int, y: Int }
+
+pub fn Spot.point(self) -> Point { point(F64(@x), F64(@y)) }
+pub fn Spot.distance(self, other: Spot) -> F64 { (@point() - other.point()).length() }
+
+// A rectangle includes its edges.
+pub data Rect { left: Int, top: Int, right: Int, bottom: Int }
+
+pub const grid = Rect { left: 0, top: 0, right: columns * cell_size, bottom: rows * cell_size }
+
+pub fn Rect.has(self, spot: Spot) -> Bool {
+  @left <= spot.x <= @right and @top <= spot.y <= @bottom
+}
+
+pub fn Rect.touches(self, other: Rect) -> Bool {
+  @left <= other.right and other.left <= @right and @top <= other.bottom and other.top <= @bottom
+}
+
+pub fn Rect.width(self) -> Int { @right - @left }
+pub fn Rect.height(self) -> Int { @bottom - @top }
+pub fn Rect.area(self) -> Int { @width() * @height() }
+pub fn Rect.middle(self) -> Spot { Spot { x: (@left + @right) / 2, y: (@top + @bottom) / 2 } }
+
+pub fn Rect.grown(self, margin: Int) -> Rect {
+  Rect {
+    left: @left - margin,
+    top: @top - margin,
+    right: @right + margin,
+    bottom: @bottom + margin,
+  }
+}
+
+// The corners run clockwise from the top left.
+pub fn Rect.corners(self) -> List<Spot> {
+  [
+    Spot { x: @left, y: @top },
+    Spot { x: @right, y: @top },
+    Spot { x: @right, y: @bottom },
+    Spot { x: @left, y: @bottom },
+  ]
+}
+
+// Each side is a rectangle with no thickness.
+pub fn Rect.sides(self) -> List<Rect> {
+  [
+    Rect { ..self, bottom: @top },
+    Rect { ..self, left: @right },
+    Rect { ..self, top: @bottom },
+    Rect { ..self, right: @left },
+  ]
+}
+
+// Cells are numbered row by row.
+pub type Cell = Int where 0 <= it < columns * rows
+
+pub const cell_count = columns * rows
+
+pub fn square(cell: Cell) -> Rect {
+  (left, top) = (cell % columns * cell_size, cell / columns * cell_size)
+  Rect { left, top, right: left + cell_size, bottom: top + cell_size }
+}
+
+pub fn column_name(column: Int) -> Text { "ABCDEFGHI"[column..column + 1] }
+pub fn cell_name(cell: Cell) -> Text { "{column_name(cell % columns)}{cell / columns + 1}" }
+
+expect [cell_name(0), cell_name(12), cell_name(53)] == ["A1", "D2", "I6"]
+expect square(12) == Rect { left: 600, top: 200, right: 800, bottom: 400 }
