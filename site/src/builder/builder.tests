@@ -1,5 +1,8 @@
+import ../rules/fit { Fit, Link }
 import ../rules/ground { Rect }
 import ../rules/plan { old_eras }
+import ../rules/pose { Pose, shortest_turn }
+import ../rules/sheet { Sheet }
 
 // This finds the clear cells a different way from the rules, by painting each wall onto the grid.
 fn unpainted(plans: [Plan]) -> List<Int> {
@@ -22,12 +25,54 @@ fn run_together(a: Rect, b: Rect) -> Bool {
 }
 
 test "every house has one clear cell, and each of its sheets matters and can be pinned" {
-  house = build(each(1..=house_count))
+  house = build(each(1..=house_count)).house
   expect unpainted(house.plans) == [house.shaft]
   expect house.plans.all(plan => plan.features.size == 7)
   expect old_eras.map(era => house.plan(era).shared_with(house.plan(era.later()))) == [4, 4, 4, 3]
   for i in 1..5 {
     expect unpainted(house.plans[..i] + house.plans[i + 1..]).size > 1
     expect house.plans[i].walls.any(a => house.plans[i - 1].walls.any(b => run_together(a, b)))
+  }
+}
+
+test "no two surveyors of a house share a scale or a north" {
+  surveyed = build(each(1..=house_count)).sheets.map(sheet => sheet.survey)
+  for i, a in surveyed {
+    for b in surveyed[..i] {
+      expect (a.scale - b.scale).abs() > 0.04 and shortest_turn(a.degrees - b.degrees).abs() > 8.0
+    }
+  }
+}
+
+data Guess { link: Link, is_true: Bool }
+
+// These are all the pins that join two features of one kind, as they're drawn on the sheets.
+fn guesses(sheet: Sheet, beneath: Sheet) -> List<Guess> {
+  var found = List<Guess>()
+  for i, feature in sheet.plan.features {
+    for j, other in beneath.plan.features {
+      link = Link { from: sheet.marks[i], to: beneath.true_pose().apply(beneath.marks[j]) }
+      if feature.kind == other.kind { found.push(Guess { link, is_true: feature == other }) }
+    }
+  }
+
+  found
+}
+
+fn fit_of(chosen: [Guess]) -> Fit { Fit(chosen.map(guess => guess.link), Pose {}) }
+
+test "three like-for-like pins settle just if they're true, and four true ones expose a false one" {
+  puzzle = build(each(1..=house_count))
+  for era in old_eras {
+    all = guesses(puzzle.sheet(era), puzzle.sheet(era.later()))
+    for three in fairness.triples(all) {
+      expect fit_of(three).is_settled() == three.all(guess => guess.is_true)
+    }
+
+    (sound, wrong) = (all.filter(guess => guess.is_true), all.filter(guess => not guess.is_true))
+    expect not wrong.is_empty()
+    if era != :jacobean {
+      expect wrong.all(guess => fit_of([guess] + sound).flagged == 0)
+    }
   }
 }

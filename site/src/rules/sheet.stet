@@ -1,0 +1,32 @@
+// A plan as its surveyor put it on paper, at his own scale and with his own north.
+import ./house { House }
+import ./plan { Era, FeatureId, Plan }
+import ./pose { Point, Pose, point }
+
+pub data Sheet {
+  era: Era,
+  plan: Plan,
+  survey: Pose,        // This takes the ground to the paper, whose middle is the origin.
+  marks: List<Point>,  // These are where the features were drawn, each a little out.
+  size: Point,
+}
+
+// The pose that lays the sheet exactly over the ground that it shows.
+pub fn Sheet.true_pose(self) -> Pose { @survey.inverse() }
+
+pub fn Sheet.corners(self) -> List<Point> {
+  (x, y) = (@size.x / 2.0, @size.y / 2.0)
+  [point(-x, -y), point(x, -y), point(x, y), point(-x, y)]
+}
+
+// This is "Well", or "Well b" if it's the second of several.
+pub fn Sheet.name_of(self, id: FeatureId) -> Text {
+  kind = @plan.features[id].kind
+  if @plan.features.count(other => other.kind == kind) == 1 { return kind.title }
+  earlier = @plan.features[..id].count(other => other.kind == kind)
+  "{kind.title} {"abcdefg"[earlier..earlier + 1]}"
+}
+
+pub data Puzzle { house: House, sheets: List<Sheet> }
+
+pub fn Puzzle.sheet(self, era: Era) -> read Sheet { @sheets[Int(era)] }
