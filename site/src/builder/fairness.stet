@@ -35,7 +35,7 @@ fn flag_finds_a_lone_false_pin(links: [Link]) -> Bool {
   sound = links.filter(is_true)
   if sound.size < 4 { return true }
   links.filter(link => not is_true(link)).all(wrong => {
-    errors = Fit([wrong] + sound, Pose {}).errors_mm
+    errors = Fit([wrong] + copy sound, Pose {}).errors_mm
     errors[1..].all(error => error + plain_error_mm < errors[0])
   })
 }

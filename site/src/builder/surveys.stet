@@ -1,7 +1,7 @@
 // Puts each plan on paper. No two surveyors share a scale or a north.
 import random { Rng }
 import ../rules/plan { Era, Plan }
-import ../rules/pose { Point, Pose, point, shortest_turn }
+import ../rules/pose { Bounds, Point, Pose, point, shortest_turn }
 import ../rules/sheet { Sheet }
 
 // A surveyor can be this many centimeters out, each way, in placing a feature.
@@ -28,7 +28,7 @@ pub fn survey_all(edit rng: Rng, plans: [Plan]) -> List<Sheet> {
 // Cuts the paper to fit the drawing, with a strip for the title along the bottom.
 fn draw(edit rng: Rng, era: Era, plan: Plan, turned: Pose) -> Sheet {
   spots = plan.rooms.flat_map(room => room.corners()) + plan.features.map(feature => feature.spot)
-  (low, high) = bounds(spots.map(spot => turned.apply(spot.point())))
+  Bounds { low, high } = Bounds.around(spots.map(spot => turned.apply(spot.point())))
   size = high - low + point(2.0 * margin, 2.0 * margin + title_height)
   survey = Pose { ..turned, shift: -size / 2.0 + margin - low }
   var marks = List<Point>()
@@ -40,13 +40,3 @@ fn draw(edit rng: Rng, era: Era, plan: Plan, turned: Pose) -> Sheet {
 }
 
 fn slip(edit rng: Rng) -> F64 { F64(rng.between(-largest_slip, largest_slip)) }
-
-fn bounds(points: [Point]) -> (Point, Point) {
-  var low = points[0], high = points[0]
-  for at in points {
-    low = low.min(at)
-    high = high.max(at)
-  }
-
-  (low, high)
-}

@@ -38,3 +38,21 @@ pub fn Pose.putting(self, from: Point, to: Point) -> Pose {
 
 // The same angle, between -180 and 180.
 pub fn shortest_turn(degrees: F64) -> F64 { (degrees + 180.0).floor_mod(360.0) - 180.0 }
+
+// An upright box, from its top left corner to its bottom right.
+pub data Bounds { low: Point, high: Point }
+
+pub fn Bounds.around(points: [Point]) -> Bounds {
+  var low = points[0], high = points[0]
+  for at in points {
+    low = low.min(at)
+    high = high.max(at)
+  }
+
+  Bounds { low, high }
+}
+
+pub fn Bounds.touches(self, other: Bounds) -> Bool {
+  shared = @high.min(other.high) - @low.max(other.low)
+  shared.x >= 0.0 and shared.y >= 0.0
+}

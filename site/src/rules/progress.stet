@@ -1,0 +1,22 @@
+// All that a player has done at one house. This is what's saved.
+import json { Json }
+import ./ground { Cell }
+import ./pins { Pins }
+import ./plan { Era, era_count }
+import ./pose { Pose, point }
+
+// A sheet arrives upright, and to one side so that the plan beneath can be seen.
+pub const as_dealt = Pose { shift: point(1640.0, 760.0) }
+
+// `resting` is where the hand left the sheet, before the pins have their say.
+pub data SheetWork { pins: Pins = Pins(), resting: Pose = as_dealt, has_read_archive: Bool = false }
+pub SheetWork is Json
+
+pub data Progress {
+  sheets: List<SheetWork> = List.filled(era_count, SheetWork {}),
+  drilled: List<Cell> = [],
+} where sheets.size == era_count
+
+pub Progress is Json
+
+pub fn Progress.on(self, era: Era) -> edit SheetWork { @sheets[Int(era)] }
