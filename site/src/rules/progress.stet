@@ -6,7 +6,7 @@ import ./plan { Era, era_count }
 import ./pose { Pose, point }
 
 // A sheet arrives upright, and to one side so that the plan beneath can be seen.
-pub const as_dealt = Pose { shift: point(1640.0, 760.0) }
+pub const as_dealt = Pose { shift: point(1560.0, 700.0) }
 
 // `resting` is where the hand left the sheet, before the pins have their say.
 pub data SheetWork { pins: Pins = Pins(), resting: Pose = as_dealt, has_read_archive: Bool = false }

@@ -7,7 +7,7 @@ import ./pose { Bounds, Pose, point, shortest_turn }
 import ./progress { Progress, SheetWork }
 import ./sheet { Puzzle, Sheet }
 
-pub const table_top = Bounds { low: point(-800.0, -620.0), high: point(2800.0, 1960.0) }
+pub const table_top = Bounds { low: point(-600.0, -520.0), high: point(2600.0, 1800.0) }
 
 // `pose` takes the paper to the table.
 pub data Layer { pose: Pose, fit: Fit }

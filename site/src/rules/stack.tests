@@ -42,7 +42,7 @@ test "a pinned sheet rides on the one beneath, and its errors don't change" {
 
 test "a sheet that was left far away, with no size, is brought within reach" {
   lost = Pose { shift: point(9e9, -9e9), degrees: 725.0, scale: 0.0 }
-  expect within_reach(lost) == Pose { shift: point(2800.0, -620.0), degrees: 5.0, scale: 0.5 }
+  expect within_reach(lost) == Pose { shift: point(2600.0, -520.0), degrees: 5.0, scale: 0.5 }
 }
 
 test "a slanting wall darkens the cells that it crosses, and not the rest of its box" {

@@ -1,0 +1,21 @@
+.glass {
+  container-type: size;
+  display: grid;
+  place-items: center;
+  overflow: clip;
+  border-radius: 10px;
+  background: radial-gradient(ellipse at 48% 45%, #fffdf4 25%, #efe6cd 70%, #cfc09b);
+  box-shadow: inset 0 0 2.5rem #6b552f55, 0 0 0 5px #3b3025, 0 0 4rem #ffdf9c22;
+  user-select: none;
+}
+
+/* This has the shape of `table_top`, and is as large as the glass allows. */
+.surface { position: relative; width: min(100cqw, 100cqh * 3200 / 2320) }
+svg { display: block; width: 100%; overflow: visible; outline: none }
+
+.sheet { animation: arrive .4s }
+.beneath { --detail-strength: .6; --wall-strength: .85 }
+.deep { --detail-strength: 0; --symbol-strength: 0; --wall-strength: .5 }
+.top { --paper-strength: .42 }
+
+@keyframes arrive { from { opacity: 0 } }
