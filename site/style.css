@@ -18,7 +18,11 @@ body { background: radial-gradient(ellipse at 38% 50%, #2e261d, #15110d 80%) fix
 
 .studio { display: grid; grid-template: auto minmax(0, 1fr) / minmax(0, 1fr); gap: .5rem; height: 100dvh; min-height: 34rem; padding: .75rem 1.5rem 1.25rem }
 .studio > main { display: grid; grid-template: auto minmax(0, 1fr) / minmax(0, 1fr); gap: 1rem }
-.desk { display: grid; padding: 0 }
+.desk { display: grid; grid-template: minmax(0, 1fr) / minmax(0, 1fr) 20rem; gap: 1.5rem; padding: 0 }
+
+.notebook { display: flex; flex-direction: column; gap: 1.1rem; overflow-y: auto; padding: .25rem }
+.notebook :is(h2, h3, p) { margin: 0 }
+.notebook h2 { font-size: 1.55rem; font-weight: 500; color: var(--tint, var(--gold)) }
 
 h1 { margin: 0; font-size: 1.7rem; font-weight: 500 }
 h1 em { color: var(--gold) }

@@ -2,6 +2,7 @@ import widgets/tabs
 import ./rules/plan { old_eras }
 import ./state/game
 import ./views/light_table { LightTable }
+import ./views/sheet_notes { SheetNotes }
 
 view Page() {
   <div class="studio dark">
@@ -16,7 +17,10 @@ view Page() {
       >
         view label(era) { "{era.year}" }
       </tabs.Tabs>
-      <tabs.Panel id="stages" class="desk"><LightTable/></tabs.Panel>
+      <tabs.Panel id="stages" class="desk">
+        <LightTable/>
+        <aside class="notebook"><SheetNotes/></aside>
+      </tabs.Panel>
     </main>
   </div>
 }

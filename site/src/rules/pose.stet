@@ -56,3 +56,5 @@ pub fn Bounds.touches(self, other: Bounds) -> Bool {
   shared = @high.min(other.high) - @low.max(other.low)
   shared.x >= 0.0 and shared.y >= 0.0
 }
+
+pub fn Bounds.size(self) -> Point { @high - @low }

@@ -12,6 +12,15 @@
 /* This has the shape of `table_top`, and is as large as the glass allows. */
 .surface { position: relative; width: min(100cqw, 100cqh * 3200 / 2320) }
 svg { display: block; width: 100%; overflow: visible; outline: none }
+.glass:has(svg:focus-visible) { outline: 2px solid var(--gold); outline-offset: 5px }
+
+/* A finger scrolls the page unless there's a sheet that it could move. */
+.is-loose, .is-hinged { cursor: grab; touch-action: none }
+.is-loose:active, .is-hinged:active { cursor: grabbing }
+
+.grip { cursor: alias }
+.grip circle { fill: var(--ink) }
+.grip path { fill: none; stroke: white; stroke-width: 6; stroke-linecap: round }
 
 .sheet { animation: arrive .4s }
 .beneath { --detail-strength: .6; --wall-strength: .85 }

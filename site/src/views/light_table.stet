@@ -3,6 +3,7 @@ import ../art/paths { transform, xy }
 import ../rules/plan { Era }
 import ../rules/stack { table_top }
 import ../state/game
+import ../state/hand
 import ./drawing { Drawing }
 
 pub view LightTable() {
@@ -10,9 +11,16 @@ pub view LightTable() {
     <div class="surface">
       <svg
         id="table"
-        viewBox="{xy(table_top.low)} {xy(table_top.high - table_top.low)}"
-        role="img"
-        aria-label="The light table"
+        viewBox="{xy(table_top.low)} {xy(table_top.size())}"
+        class="is-{game.freedom.name}"
+        role="application"
+        aria-label="Light table, which takes the arrow keys"
+        tabindex="0"
+        on.pointerdown={hand.press(event)}
+        on.pointermove={hand.move(event)}
+        on.pointerup={hand.lift(event)}
+        on.pointercancel={hand.cancel(event)}
+        on.keydown={hand.press_key(event)}
       >
         for sheet in game.puzzle.sheets key sheet.era {
           if Int(sheet.era) > Int(game.top) { continue }
@@ -23,9 +31,22 @@ pub view LightTable() {
             <Drawing sheet={sheet}/>
           </g>
         }
+        if game.freedom != :fixed { <Grips/> }
       </svg>
     </div>
   </div>
+}
+
+view Grips() {
+  for i, corner in game.top_sheet.corners() key i {
+    <g
+      class="grip era-{game.top.name}"
+      transform="translate({xy(game.top_layer.pose.apply(corner))})"
+    >
+      <circle r="36"/>
+      <path d="M17 6A18 18 0 1 1 14-11M17-22V-9H4"/>
+    </g>
+  }
 }
 
 fn depth_of(era: Era, top: Era) -> Literal {

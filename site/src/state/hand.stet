@@ -1,0 +1,56 @@
+// Turns the pointer and the keys on the light table into moves of the top sheet.
+import extra/gestures
+import ../rules/handling { pivot, swung }
+import ../rules/pose { Point, Pose, point }
+import ../rules/stack { table_top }
+import ./game
+
+// A press this many pixels from a corner takes hold of the corner.
+const grip_reach = 26.0
+
+var pointers = gestures.Pointers.new()
+var holds_corner = false
+
+fn centimeters_per_pixel(event: PointerEvent) -> F64 { table_top.size().x / event.width }
+
+fn table_point(event: PointerEvent) -> Point {
+  table_top.low + point(event.x, event.y) * centimeters_per_pixel(event)
+}
+
+pub fn press(event: PointerEvent) {
+  if event.button != 0 { return }
+  @pointers.press(event)
+  reach = grip_reach * centimeters_per_pixel(event)
+  corners = game.top_sheet.corners().map(corner => game.top_layer.pose.apply(corner))
+  @holds_corner = corners.any(corner => (corner - table_point(event)).length() <= reach)
+}
+
+pub fn move(event: PointerEvent) {
+  motion = @pointers.move(event) else return
+  step = point(motion.dx, motion.dy) * centimeters_per_pixel(event)
+  pose = game.top_layer.pose
+  if motion.pointer_count == 1 and (@holds_corner or game.freedom == :hinged) {
+    to = table_point(event) - pivot(game.top_sheet, game.work.pins, pose)
+    game.move_to(swung(pose, to - step, to))
+  } else {
+    game.move_to(Pose { ..pose, shift: pose.shift + step, scale: pose.scale * motion.scale })
+  }
+}
+
+pub fn lift(event: PointerEvent) { @pointers.lift(event) }
+pub fn cancel(event: PointerEvent) { @pointers.cancel(event) }
+
+pub fn press_key(event: KeyEvent) {
+  (across, down) = direction(event.key) else return
+  event.prevent_default()
+  pose = game.top_layer.pose
+  game.move_to(Pose { ..pose, shift: pose.shift + point(F64(across), F64(down)) * 25.0 })
+}
+
+table direction(key: Str) -> (Int, Int)? {
+  "ArrowLeft"  => (-1, 0)
+  "ArrowRight" => (1, 0)
+  "ArrowUp"    => (0, -1)
+  "ArrowDown"  => (0, 1)
+  else         => none
+}

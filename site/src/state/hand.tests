@@ -1,0 +1,50 @@
+import test_tabs { BrowserTab, css, open_tab }
+import ../builder/builder { build }
+
+with test_tabs
+
+const light_table = css("#table")
+
+fn placing(tab: BrowserTab) -> Text? { tab.attribute(css(".sheet.top"), "transform") }
+
+fn drag(tab: BrowserTab, from: Point, to: Point) {
+  tab.point_at(light_table, from.x, from.y)
+  tab.pointer_down()
+  tab.point_at(light_table, to.x, to.y)
+  tab.pointer_up()
+}
+
+test "a loose sheet slides with a drag and with the arrow keys, and stays when it's let go" {
+  tab = open_tab("/")
+  drag(tab, point(0.0, 0.0), point(-400.0, 200.0))
+  tab.point_at(light_table, 100.0, 100.0)
+  expect placing(tab) == "translate(1160.0 900.0) rotate(0.00) scale(1.0000)"
+  tab.press_in(light_table, "right")
+  tab.press_in(light_table, "up")
+  expect placing(tab) == "translate(1185.0 875.0) rotate(0.00) scale(1.0000)"
+}
+
+test "the sliders turn and scale the sheet" {
+  tab = open_tab("/")
+  tab.type("Turn", "-35")
+  tab.type("Scale", "140")
+  expect tab.texts(css(".reading")) == ["-35°", "140%"]
+  expect placing(tab) == "translate(1560.0 700.0) rotate(-35.00) scale(1.4000)"
+}
+
+test "a corner turns and scales the sheet about its middle" {
+  tab = open_tab("/")
+  (middle, corner) = (point(1560.0, 700.0), build(1).sheets[1].corners()[0])
+  drag(tab, middle + corner, middle + point(-corner.y, corner.x) * 0.8)
+  expect placing(tab) == "translate(1560.0 700.0) rotate(90.00) scale(0.8000)"
+}
+
+test "two fingers scale the sheet, and a touch that's canceled lets go of it" {
+  tab = open_tab("/")
+  tab.finger_down(light_table, 0.0, -400.0)
+  tab.finger_down(light_table, 400.0, -400.0, finger: 2)
+  tab.finger_move(light_table, 600.0, -400.0, finger: 2)
+  tab.cancel_touch()
+  drag(tab, point(0.0, 0.0), point(-400.0, 200.0))
+  expect tab.texts(css(".reading")) == ["0°", "150%"]
+}

@@ -1,0 +1,46 @@
+// The notebook's page for the top sheet.
+import ../art/lettering { surveyor_of }
+import ../rules/fit { largest_scale, smallest_scale }
+import ../rules/pose { Pose, shortest_turn }
+import ../state/game
+
+pub view SheetNotes() {
+  surveyor = surveyor_of(game.top)
+
+  <hgroup class="era-{game.top.name}">
+    <h2>{surveyor.title}</h2>
+    <p>"{surveyor.signature}, {game.top.year}"</p>
+  </hgroup>
+  <Dials/>
+}
+
+view Dials() {
+  pose = game.top_layer.pose
+  degrees = shortest_turn(pose.degrees.round()).to_int_clamped()
+  percent = (pose.scale * 100.0).round().to_int_clamped()
+
+  <div class="dials">
+    <label for="turn">"Turn"</label>
+    <input
+      id="turn"
+      type="range"
+      min="-180"
+      max="179"
+      disabled={game.freedom == :fixed}
+      value={degrees}
+      on.input={game.move_to(Pose { ..game.top_layer.pose, degrees: F64(value) })}
+    />
+    <span class="reading">"{degrees}°"</span>
+    <label for="scale">"Scale"</label>
+    <input
+      id="scale"
+      type="range"
+      min={smallest_scale * 100.0}
+      max={largest_scale * 100.0}
+      disabled={game.freedom == :fixed}
+      value={percent}
+      on.input={game.move_to(Pose { ..game.top_layer.pose, scale: F64(value) / 100.0 })}
+    />
+    <span class="reading">"{percent}%"</span>
+  </div>
+}
