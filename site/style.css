@@ -22,7 +22,26 @@ body { background: radial-gradient(ellipse at 38% 50%, #2e261d, #15110d 80%) fix
 
 .notebook { display: flex; flex-direction: column; gap: 1.1rem; overflow-y: auto; padding: .25rem }
 .notebook :is(h2, h3, p) { margin: 0 }
-.notebook h2 { font-size: 1.55rem; font-weight: 500; color: var(--tint, var(--gold)) }
+.notebook h3 { font: 600 .72rem var(--font-sans); letter-spacing: .09em; text-transform: uppercase; color: var(--muted-foreground) }
+.notebook h2 { font: 500 1.65rem / 1.15 var(--font-heading); color: var(--tint, var(--gold)) }
 
 h1 { margin: 0; font-size: 1.7rem; font-weight: 500 }
 h1 em { color: var(--gold) }
+
+/* A pin's color says how far out it is, on the table and in the notebook alike. */
+.snug { --strain: #237a4b; --strain-tint: #8fdcae }
+.doubtful { --strain: #b85c00; --strain-tint: #ffbb66 }
+.strained { --strain: #cc2222; --strain-tint: #ff9a8f }
+
+.head {
+  display: grid;
+  flex: none;
+  place-items: center;
+  width: 1.3rem;
+  height: 1.3rem;
+  border-radius: 50%;
+  background: radial-gradient(circle at 32% 25%, #ffffff77, transparent 45%), var(--strain);
+  box-shadow: 1px 2px 3px #00000077;
+  color: white;
+  font: 700 .72rem / 1 var(--font-sans);
+}

@@ -5,7 +5,7 @@ import ./views/light_table { LightTable }
 import ./views/sheet_notes { SheetNotes }
 
 view Page() {
-  <div class="studio dark">
+  <div class="studio dark" on.keydown.escape={game.pick(none)}>
     <header><h1>"One House, " <em>"Five Centuries"</em></h1></header>
     <main>
       <tabs.Tabs

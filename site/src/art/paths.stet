@@ -13,6 +13,13 @@ pub fn rectangles(rects: [Rect]) -> Text {
   rects.map(rect => "M{rect.left} {rect.top}H{rect.right}V{rect.bottom}H{rect.left}Z").join("")
 }
 
+// A zigzag with a set number of turns, so that it looks stretched when it's long.
+pub fn spring(from: Point, to: Point) -> Text {
+  sideways = (to - from).normalize_or_zero().perpendicular() * 16.0
+  turns = List.filled_by(11, i => from.mix(to, F64(i + 1) / 12.0) + sideways * F64(i % 2 * 2 - 1))
+  "M{xy(from)}L{turns.map(xy).join(" ")} {xy(to)}"
+}
+
 // A door or a window. It's drawn as a slit, since the wall's footing carries on beneath it.
 pub data Opening { middle: Spot, runs_across: Bool }
 

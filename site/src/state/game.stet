@@ -1,10 +1,12 @@
 // Which house is on the table, and what the player has done to it.
 import ../builder/builder
 import ../rules/handling { freedom_with }
-import ../rules/plan { Era }
+import ../rules/pins { Pin, Pins }
+import ../rules/plan { Era, FeatureId }
 import ../rules/pose { Pose }
-import ../rules/progress { Progress }
+import ../rules/progress { Progress, SheetWork, as_dealt }
 import ../rules/stack
+import ./glide
 
 pub live puzzle = builder.build(1)
 pub var progress = Progress {}
@@ -17,9 +19,52 @@ pub live top_sheet = @puzzle.sheet(@top)
 pub live top_layer = @layers[Int(@top)]
 pub live work = @progress.on(@top)
 pub live freedom = freedom_with(@work.pins)
+pub live drawn_pose = glide.toward(@top_layer.pose)
 
-pub fn take_up(era: Era) { @top = era }
+// These are where the sheets on the table are drawn, from the bottom up.
+pub live poses = @layers[..Int(@top)].map(layer => layer.pose) + [@drawn_pose]
+
+pub live sheet_beneath = @puzzle.sheet(@top.later())
+
+// These are where the two sheets' features are on the table.
+pub live marks_above = @top_sheet.marks.map(mark => @drawn_pose.apply(mark))
+pub live marks_below = @sheet_beneath.marks.map(mark => @layers[Int(@top.later())].pose.apply(mark))
+
+// This is the top sheet's half of a pin that's waiting for its other half.
+pub var picked: FeatureId? = none
+
+pub fn take_up(era: Era) {
+  glide.finish()
+  @picked = none
+  @top = era
+}
 
 pub fn move_to(pose: Pose) {
-  if @freedom != :fixed { @progress.on(@top).resting = pose }
+  if @freedom == :fixed { return }
+  glide.finish()
+  @progress.on(@top).resting = pose
+}
+
+pub fn pick(feature: FeatureId?) { @picked = feature }
+
+pub fn pin_to(below: FeatureId) {
+  above = @picked else return
+  var pins = copy @work.pins
+  pins.push(Pin { above, below })
+  refit(pins, @top_layer.pose)
+}
+
+pub fn pull(pin: Pin) {
+  var pins = copy @work.pins
+  pins.pull(pin)
+  refit(pins, @top_layer.pose)
+}
+
+pub fn start_sheet_again() { refit(Pins(), as_dealt) }
+
+fn refit(pins: Pins, resting: Pose) {
+  glide.set_off(@drawn_pose)
+  @picked = none
+  changed = SheetWork { ..@work, pins, resting }
+  @progress.on(@top) = changed
 }

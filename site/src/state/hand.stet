@@ -37,7 +37,11 @@ pub fn move(event: PointerEvent) {
   }
 }
 
-pub fn lift(event: PointerEvent) { @pointers.lift(event) }
+pub fn lift(event: PointerEvent) {
+  is_tap = @pointers.lift(event)
+  if is_tap { game.pick(none) }
+}
+
 pub fn cancel(event: PointerEvent) { @pointers.cancel(event) }
 
 pub fn press_key(event: KeyEvent) {

@@ -1,18 +1,8 @@
-import test_tabs { BrowserTab, css, open_tab }
+import test_tabs { css, open_tab }
 import ../builder/builder { build }
+import ../playing { drag, light_table, pin_namesakes, placing }
 
 with test_tabs
-
-const light_table = css("#table")
-
-fn placing(tab: BrowserTab) -> Text? { tab.attribute(css(".sheet.top"), "transform") }
-
-fn drag(tab: BrowserTab, from: Point, to: Point) {
-  tab.point_at(light_table, from.x, from.y)
-  tab.pointer_down()
-  tab.point_at(light_table, to.x, to.y)
-  tab.pointer_up()
-}
 
 test "a loose sheet slides with a drag and with the arrow keys, and stays when it's let go" {
   tab = open_tab("/")
@@ -47,4 +37,18 @@ test "two fingers scale the sheet, and a touch that's canceled lets go of it" {
   tab.cancel_touch()
   drag(tab, point(0.0, 0.0), point(-400.0, 200.0))
   expect tab.texts(css(".reading")) == ["0°", "150%"]
+}
+
+test "a sheet swings about its one pin, and two pins hold it fast" {
+  tab = open_tab("/")
+  pin_namesakes(tab, ["Stair"])
+
+  // Today's stair is drawn at (1203, 400).
+  drag(tab, point(203.0, 400.0), point(1203.0, -400.0))
+  expect tab.texts(css(".reading")) == ["90°", "80%"]
+  expect tab.texts(css(".error")) == ["0 cm"]
+  pin_namesakes(tab, ["Pillar"])
+  held = placing(tab)
+  drag(tab, point(203.0, 400.0), point(1203.0, -400.0))
+  expect placing(tab) == held and tab.is_disabled("Turn") and tab.is_disabled("Scale")
 }

@@ -2,7 +2,7 @@
 import ../art/lettering { room_labels, surveyor_of }
 import ../art/paths { doors, rectangles, slits, swings, transform, windows, xy }
 import ../art/symbols { symbol }
-import ../rules/pose { point }
+import ../rules/pose { Pose, point }
 import ../rules/sheet { Sheet }
 
 pub view Drawing(sheet: Sheet) {
@@ -27,7 +27,7 @@ pub view Drawing(sheet: Sheet) {
     for id, mark in sheet.marks key id {
       <path
         d={symbol(sheet.plan.features[id].kind)}
-        transform="translate({xy(mark)}) scale({sheet.survey.scale})"
+        transform={transform(Pose { ..sheet.survey, shift: mark })}
       />
     }
   </g>

@@ -27,4 +27,9 @@ svg { display: block; width: 100%; overflow: visible; outline: none }
 .deep { --detail-strength: 0; --symbol-strength: 0; --wall-strength: .5 }
 .top { --paper-strength: .42 }
 
+/* While a pin waits for its other half, the top sheet fades to show the one beneath. */
+.picking .top { --paper-strength: .08; --wall-strength: .2; --detail-strength: .15; --symbol-strength: .2 }
+
+.spring { fill: none; stroke: var(--strain); stroke-width: 8; stroke-linejoin: round }
+
 @keyframes arrive { from { opacity: 0 } }

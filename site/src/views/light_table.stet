@@ -1,14 +1,16 @@
 // The light table, with the sheets stacked on it.
-import ../art/paths { transform, xy }
+import ../art/paths { spring, transform, xy }
+import ../rules/fit { strain_of }
 import ../rules/plan { Era }
 import ../rules/stack { table_top }
 import ../state/game
 import ../state/hand
 import ./drawing { Drawing }
+import ./markers { Markers }
 
 pub view LightTable() {
   <div class="glass">
-    <div class="surface">
+    <div class="surface" class.picking={game.picked is not none}>
       <svg
         id="table"
         viewBox="{xy(table_top.low)} {xy(table_top.size())}"
@@ -26,15 +28,28 @@ pub view LightTable() {
           if Int(sheet.era) > Int(game.top) { continue }
           <g
             class="sheet era-{sheet.era.name} {depth_of(sheet.era, game.top)}"
-            transform={transform(game.layers[Int(sheet.era)].pose)}
+            transform={transform(game.poses[Int(sheet.era)])}
           >
             <Drawing sheet={sheet}/>
           </g>
         }
         if game.freedom != :fixed { <Grips/> }
+        <Springs/>
       </svg>
+      <Markers/>
     </div>
   </div>
+}
+
+// Each pin's two features are joined by a spring, which is as long as the pin's error.
+view Springs() {
+  for i, pin in game.work.pins.all key pin.above {
+    error = game.top_layer.fit.errors_mm.get(i) else continue
+    <path
+      class="spring {strain_of(error).name}"
+      d={spring(game.marks_above[pin.above], game.marks_below[pin.below])}
+    />
+  }
 }
 
 view Grips() {

@@ -3,6 +3,7 @@ import ../art/lettering { surveyor_of }
 import ../rules/fit { largest_scale, smallest_scale }
 import ../rules/pose { Pose, shortest_turn }
 import ../state/game
+import ./pin_list { PinList }
 
 pub view SheetNotes() {
   surveyor = surveyor_of(game.top)
@@ -11,7 +12,9 @@ pub view SheetNotes() {
     <h2>{surveyor.title}</h2>
     <p>"{surveyor.signature}, {game.top.year}"</p>
   </hgroup>
+  <PinList/>
   <Dials/>
+  <button class="small" on.click={game.start_sheet_again()}>"Start this sheet again"</button>
 }
 
 view Dials() {

@@ -1,0 +1,69 @@
+// The fits here were worked out apart from the page, by least squares over complex numbers.
+import test_tabs { css, open_tab, wait }
+import ../playing { pin_namesakes, placing }
+
+with test_tabs
+
+test "a false pin strains the sheet and is flagged, and pulling it lets the sheet settle" {
+  tab = open_tab("/")
+  pin_namesakes(tab, ["Stair", "Pillar", "Sundial", "Well", "Dovecote"])
+  expect placing(tab) == "translate(1029.6 829.4) rotate(-16.67) scale(1.1963)"
+  expect tab.texts(css(".error")) == ["29 cm", "77 cm", "237 cm", "137 cm", "139 cm"]
+  expect tab.texts(css(".flagged .ends")) == ["Sundial → Sundial"]
+  expect tab.texts(css(".anchor:has(.flag) > span")) == ["3", "237 cm"]
+  expect tab.texts(css(".anchor .head.doubtful")) == ["1", "2"]
+  spring = tab.attribute(css(".spring.doubtful + .spring.strained"), "d") else panic("it's drawn")
+  expect spring.starts_with("M2030.2 1239.2") and spring.ends_with("2027.0 1002.0")
+
+  tab.click("Pull pin 3")
+  wait(1s)
+  expect placing(tab) == "translate(990.0 855.5) rotate(-10.21) scale(1.3158)"
+  expect tab.texts(css(".snug .error")) == ["1 cm", "1 cm", "1 cm", "0 cm"]
+  expect tab.count(css(".flagged")) == 1
+}
+
+test "half a pin is dropped by Escape, by a second click, or by changing sheets" {
+  tab = open_tab("/")
+  tab.click("Well, 1908")
+  expect tab.count(css(".target")) == 7
+  match each(0, 1, 2) {
+    0 => tab.press("escape")
+    1 => tab.click("Well, 1908")
+    else => tab.click("1816")
+  }
+
+  expect tab.count(css(".target")) == 0 and tab.count(css(".pin")) == 0
+}
+
+test "pinning a feature again moves its pin, and the keyboard can do it" {
+  tab = open_tab("/")
+  pin_namesakes(tab, ["Well", "Stair"])
+  tab.press_in("Well, 1908", "enter")
+  tab.press("tab")
+  tab.press("enter")
+  expect tab.texts(css(".ends")) == ["Stair → Stair", "Well → Chimney"]
+  expect tab.is_focused("Well, 1908")
+}
+
+test "a sheet stays where it is when its pins are pulled, until it's started again" {
+  tab = open_tab("/")
+  pin_namesakes(tab, ["Stair", "Pillar"])
+  for _ in 0..2 {
+    tab.click("Pull pin 1")
+    wait(1s)
+    expect placing(tab) == "translate(989.4 856.1) rotate(-10.04) scale(1.3173)"
+  }
+
+  pin_namesakes(tab, ["Well"])
+  tab.click("Start this sheet again")
+  wait(1s)
+  expect placing(tab) == "translate(1560.0 700.0) rotate(0.00) scale(1.0000)"
+  expect tab.count(css(".pin")) == 0
+}
+
+test "a double click pulls only one pin" {
+  tab = open_tab("/")
+  pin_namesakes(tab, ["Stair", "Pillar"])
+  tab.double_click("Pull pin 1")
+  expect tab.texts(css(".ends")) == ["Pillar → Pillar"]
+}

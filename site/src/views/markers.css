@@ -1,0 +1,57 @@
+.anchor { position: absolute; --ring: clamp(1.6rem, 5cqmin, 2.9rem) }
+.ring, .head { position: absolute; translate: -50% -50% }
+
+.ring {
+  width: var(--ring);
+  height: var(--ring);
+  min-height: 0;
+  min-width: 0;
+  padding: 0;
+  overflow: visible;
+  border: 2px solid var(--ink);
+  border-radius: 50%;
+  background: none;
+  cursor: pointer;
+  touch-action: none;
+  transition: box-shadow .15s;
+}
+
+.ring:is(:hover, :focus-visible, [aria-pressed=true]) { box-shadow: 0 0 0 3px white, 0 0 0 6px var(--ink); outline: none }
+.target { border-style: dashed; background: #ffffff44; animation: beckon .3s }
+
+.ring span {
+  position: absolute;
+  top: calc(100% + 2px);
+  left: 50%;
+  translate: -50%;
+  padding: 0 .45em;
+  border-radius: 1em;
+  background: var(--ink);
+  color: white;
+  font: 600 clamp(.56rem, 1.6cqmin, .75rem) / 1.45 var(--font-sans);
+  white-space: nowrap;
+  pointer-events: none;
+}
+
+.head { pointer-events: none; animation: push-in .25s }
+
+.flag {
+  position: absolute;
+  bottom: calc(var(--ring) / 2 + .4rem);
+  left: -1px;
+  display: flex;
+  gap: .25em;
+  align-items: center;
+  padding: .1em .5em;
+  border-radius: 0 4px 4px 0;
+  background: var(--strain);
+  color: white;
+  font: 700 .75rem / 1.4 var(--font-sans);
+  white-space: nowrap;
+  pointer-events: none;
+}
+
+.flag::before { content: ""; position: absolute; top: 100%; left: 0; width: 2px; height: calc(var(--ring) / 2 - .2rem); background: inherit }
+
+@keyframes beckon { from { opacity: 0 } }
+@keyframes push-in { from { scale: 2.4; opacity: 0 } }

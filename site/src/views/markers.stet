@@ -1,0 +1,68 @@
+// The rings and pins are HTML laid over the table, so they stay upright and one size.
+import icons { Icon }
+import ../rules/fit { strain_of }
+import ../rules/plan { FeatureId }
+import ../rules/pose { Point }
+import ../rules/stack { table_top }
+import ../state/game
+import ../words { length_text }
+
+pub view Markers() {
+  for id, at in game.marks_above key id {
+    if game.picked is none or game.picked == id { <Anchor at={at}><Ring id={id}/></Anchor> }
+  }
+  if game.picked is some(picked) {
+    for id, at in game.marks_below key id {
+      <Anchor at={at}><Target id={id} picked={picked}/></Anchor>
+    }
+  }
+  for i, pin in game.work.pins.all key pin.below {
+    <Anchor at={game.marks_below[pin.below]}><PinHead index={i}/></Anchor>
+  }
+}
+
+view Anchor(at: Point, children: view()) {
+  percent = (at - table_top.low) / table_top.size() * 100.0
+
+  <div class="anchor" style.left="{percent.x}%" style.top="{percent.y}%">children()</div>
+}
+
+view Ring(id: FeatureId) {
+  name = game.top_sheet.name_of(id)
+
+  <button
+    id="ring-{id}"
+    class="plain ring era-{game.top.name}"
+    aria-label="{name}, {game.top.year}"
+    aria-pressed={game.picked == id}
+    on.click={game.pick(if game.picked == id { none } else { id })}
+  >
+    <span>{name}</span>
+  </button>
+}
+
+view Target(id: FeatureId, picked: FeatureId) {
+  (name, era) = (game.sheet_beneath.name_of(id), game.top.later())
+
+  <button
+    class="plain ring target era-{era.name}"
+    aria-label="{name}, {era.year}"
+    on.click={
+      Window.focus("ring-{picked}")
+      game.pin_to(id)
+    }
+  >
+    <span>{name}</span>
+  </button>
+}
+
+view PinHead(index: Int) {
+  error = game.top_layer.fit.errors_mm.get(index) else return
+
+  <span class="head {strain_of(error).name}" aria-hidden="true">"{index + 1}"</span>
+  if game.top_layer.fit.flagged == index {
+    <span class="flag {strain_of(error).name}" aria-hidden="true">
+      <Icon name={icons.flag}/>{length_text(error)}
+    </span>
+  }
+}
