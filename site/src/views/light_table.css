@@ -30,6 +30,7 @@ svg { display: block; width: 100%; overflow: visible; outline: none }
 /* While a pin waits for its other half, the top sheet fades to show the one beneath. */
 .picking .top { --paper-strength: .08; --wall-strength: .2; --detail-strength: .15; --symbol-strength: .2 }
 
+.thread { stroke: #cc2222; stroke-width: 7; stroke-linecap: round; stroke-dasharray: 18 16 }
 .spring { fill: none; stroke: var(--strain); stroke-width: 8; stroke-linejoin: round }
 
 @keyframes arrive { from { opacity: 0 } }

@@ -5,6 +5,7 @@ import ../rules/plan { Era }
 import ../rules/stack { table_top }
 import ../state/game
 import ../state/hand
+import ../state/thread
 import ./drawing { Drawing }
 import ./markers { Markers }
 
@@ -35,6 +36,9 @@ pub view LightTable() {
         }
         if game.freedom != :fixed { <Grips/> }
         <Springs/>
+        if game.picked is some(ring) and thread.free_end is some(end) {
+          <path class="thread" d="M{xy(game.marks_above[ring])}L{xy(end)}"/>
+        }
       </svg>
       <Markers/>
     </div>

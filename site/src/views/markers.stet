@@ -5,11 +5,12 @@ import ../rules/plan { FeatureId }
 import ../rules/pose { Point }
 import ../rules/stack { table_top }
 import ../state/game
+import ../state/thread
 import ../words { length_text }
 
 pub view Markers() {
   for id, at in game.marks_above key id {
-    if game.picked is none or game.picked == id { <Anchor at={at}><Ring id={id}/></Anchor> }
+    <Anchor at={at}><Ring id={id}/></Anchor>
   }
   if game.picked is some(picked) {
     for id, at in game.marks_below key id {
@@ -35,7 +36,12 @@ view Ring(id: FeatureId) {
     class="plain ring era-{game.top.name}"
     aria-label="{name}, {game.top.year}"
     aria-pressed={game.picked == id}
-    on.click={game.pick(if game.picked == id { none } else { id })}
+    hidden={game.picked is some(other) and other != id}
+    on.pointerdown={thread.press(event)}
+    on.pointermove={thread.move(id, event)}
+    on.pointerup={thread.lift(event)}
+    on.pointercancel={thread.cancel(event)}
+    on.click={thread.click(id, event)}
   >
     <span>{name}</span>
   </button>

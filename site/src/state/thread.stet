@@ -1,0 +1,51 @@
+// A pin can be made in one stroke, by dragging a thread from a ring to a feature beneath.
+import page
+import extra/gestures
+import ../rules/plan { FeatureId }
+import ../rules/pose { Point, point }
+import ../rules/stack { table_top }
+import ./game
+
+// A thread that's let go within this many centimeters of a feature is tied to it.
+const reach = 130.0
+
+var pointers = gestures.Pointers.new()
+var was_dragged = false
+
+// This is where the thread's free end is, while it's being dragged.
+pub var free_end: Point? = none
+
+pub fn press(event: PointerEvent) {
+  if event.button != 0 { return }
+  @pointers.press(event)
+  @was_dragged = false
+}
+
+pub fn move(ring: FeatureId, event: PointerEvent) {
+  if @pointers.move(event) is none { return }
+  box = page.rect("#table") else return
+  if not @was_dragged { game.pick(ring) }
+  @was_dragged = true
+  pixels = point(event.client_x - box.x, event.client_y - box.y)
+  @free_end = table_top.low + pixels * table_top.size().x / box.width
+}
+
+// A thread that reaches nothing leaves its ring picked, so a click can still finish the pin.
+pub fn lift(event: PointerEvent) {
+  @pointers.lift(event)
+  end = @free_end.take() else return
+  gaps = game.marks_below.map(mark => (mark - end).length())
+  nearest = gaps.find_where(gap => gaps.all(other => gap <= other)) else return
+  if gaps[nearest] <= reach { game.pin_to(nearest) }
+}
+
+pub fn cancel(event: PointerEvent) {
+  @pointers.cancel(event)
+  @free_end = none
+}
+
+pub fn click(ring: FeatureId, event: PointerEvent) {
+  // A mouse's drag ends with a click, which mustn't pick the ring again. A key's click counts 0.
+  if @was_dragged and event.click_count > 0 { return }
+  game.pick(if game.picked == ring { none } else { ring })
+}
