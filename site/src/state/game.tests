@@ -1,5 +1,5 @@
 // The fits here were worked out apart from the page, by least squares over complex numbers.
-import test_tabs { css, open_tab, wait }
+import test_tabs { browser_only, css, open_tab, wait }
 import ../playing { pin_namesakes, placing }
 
 with test_tabs
@@ -66,4 +66,12 @@ test "a double click pulls only one pin" {
   pin_namesakes(tab, ["Stair", "Pillar"])
   tab.double_click("Pull pin 1")
   expect tab.texts(css(".ends")) == ["Pillar → Pillar"]
+}
+
+test "a double click pins two features that already lie together" {
+  browser_only()  // Only real layout puts the target under the second click.
+  tab = open_tab("/")
+  pin_namesakes(tab, ["Stair", "Pillar"])
+  tab.double_click("Well, 1908")
+  expect tab.texts(css(".ends")) == ["Stair → Stair", "Pillar → Pillar", "Well → Well"]
 }

@@ -47,12 +47,14 @@ view Ring(id: FeatureId) {
   </button>
 }
 
+// Once a sheet is lined up, a target appears right where its ring was, so a double click pins it.
 view Target(id: FeatureId, picked: FeatureId) {
   (name, era) = (game.sheet_beneath.name_of(id), game.top.later())
 
   <button
     class="plain ring target era-{era.name}"
     aria-label="{name}, {era.year}"
+    data-allow-double-press=""
     on.click={
       Window.focus("ring-{picked}")
       game.pin_to(id)

@@ -35,13 +35,8 @@ view PinRow(index: Int, pin: Pin) {
       </small>
     </div>
     <span class="error">{length_text(error)}</span>
-    <button class="small" aria-label="Pull pin {index + 1}" on.click={pull_once(pin, event)}>
+    <button class="small" aria-label="Pull pin {index + 1}" on.click={game.pull(pin)}>
       "Pull"
     </button>
   </li>
-}
-
-// The next row moves up under the pointer, and a double click mustn't pull that one too.
-fn pull_once(pin: Pin, event: PointerEvent) {
-  if event.click_count <= 1 { game.pull(pin) }
 }
