@@ -16,8 +16,9 @@
 
 body { background: radial-gradient(ellipse at 38% 50%, #2e261d, #15110d 80%) fixed }
 
-.studio { display: grid; grid-template: auto minmax(0, 1fr) / minmax(0, 1fr); gap: .5rem; height: 100dvh; min-height: 34rem; padding: .75rem 1.5rem 1.25rem }
-.studio > main { display: grid; grid-template: auto minmax(0, 1fr) / minmax(0, 1fr); gap: 1rem }
+.studio { display: grid; grid-template: auto minmax(0, 1fr) / minmax(0, 1fr); gap: 1.1rem; height: 100dvh; min-height: 34rem; padding: .75rem 1.5rem 1.25rem }
+.studio > header { display: flex; gap: .6rem 2rem; align-items: center }
+.studio > main { display: grid; grid-template: minmax(0, 1fr) / minmax(0, 1fr) }
 .desk { display: grid; grid-template: minmax(0, 1fr) / minmax(0, 1fr) 20rem; gap: 1.5rem; padding: 0 }
 
 .notebook { display: flex; flex-direction: column; gap: 1.1rem; overflow-y: auto; padding: .25rem }
@@ -25,8 +26,16 @@ body { background: radial-gradient(ellipse at 38% 50%, #2e261d, #15110d 80%) fix
 .notebook h3 { font: 600 .72rem var(--font-sans); letter-spacing: .09em; text-transform: uppercase; color: var(--muted-foreground) }
 .notebook h2 { font: 500 1.65rem / 1.15 var(--font-heading); color: var(--tint, var(--gold)) }
 
-h1 { margin: 0; font-size: 1.7rem; font-weight: 500 }
-h1 em { color: var(--gold) }
+.advice { display: grid; gap: .7rem; padding: .85rem 1rem; border-radius: 8px; background: #ffe9bd14; font: 1.08rem / 1.35 var(--font-heading) }
+.advice button { font-family: var(--font-sans); font-size: .9rem }
+
+h1 { margin: 0; font-size: 1.6rem; font-weight: 500; line-height: 1; white-space: nowrap }
+h1 em { display: block; color: var(--gold) }
+
+[role=tablist] { flex: 1; gap: .4rem; margin: 0; border: 0; box-shadow: none; overflow: visible }
+[role=tab] { flex: 1 1 0; min-width: 0; max-width: 10rem; height: auto; margin: 0; padding: .4rem; border: 1px solid #ffffff14; border-radius: 8px; box-shadow: none }
+[role=tab]:hover { background: #ffffff0d }
+[role=tab][aria-selected=true] { border-color: var(--gold); background: #ffe9bd14 }
 
 /* A pin's color says how far out it is, on the table and in the notebook alike. */
 .snug { --strain: #237a4b; --strain-tint: #8fdcae }

@@ -1,12 +1,44 @@
 import test_tabs { css, open_tab }
+import ./playing { pin_namesakes }
 
 with test_tabs
 
 test "going back in time stacks more sheets on today's" {
   tab = open_tab("/")
   expect tab.texts(css(".sheet .title")) == ["Ground floor, 2027", "Plan for the Drains, 1908"]
-  tab.click("1611")
+  tab.click(css("#tab-1611"))
   expect tab.count(css(".sheet")) == 5
   expect tab.texts(css(".top .title")) == ["A Platt of the Howse, 1611"]
   expect tab.texts(css(".beneath .title")) == ["An Exact Draught, 1724"]
+}
+
+test "the tab and the advice follow the pins" {
+  tab = open_tab("/")
+  expect tab.has_text(css(".advice"), "of 1908 that you can also see on the 2027 plan")
+  steps = [
+    ("Stair", "One pin", "One pin is a hinge."),
+    ("Pillar", "Two pins", "Pin a third"),
+    ("Sundial", "Pins disagree", "Pin 2 is the furthest out. But a false pin"),
+    ("Well", "Pins disagree", "Pin 4 is the furthest out. But a false pin"),
+    ("Dovecote", "Pins disagree", "Pin 3 is the furthest out. Things do"),
+  ]
+
+  for (name, standing, words) in steps {
+    pin_namesakes(tab, [name])
+    expect tab.texts(css("#tab-1908 small")) == [standing] and tab.has_text(css(".advice"), words)
+  }
+
+  tab.click("Pull pin 3")
+  expect tab.texts(css(".stage small"))[..2] == ["Settled", "Loose"]
+}
+
+test "the archive names just this sheet's false friends" {
+  tab = open_tab("/")
+  tab.click("Hint from the archive")
+  expect tab.texts(css(".archive li")) == ["Sundial: carted off before 2027."]
+  tab.click(css("#tab-1816"))
+  expect tab.count(css(".archive")) == 0
+  tab.click("Hint from the archive")
+  expect tab.texts(css(".archive li"))
+    == ["Pillar b: taken out before 1908.", "Yew: felled before 1908."]
 }

@@ -1,5 +1,58 @@
 // What the page says about the state of play.
+import ./rules/fit { Fit, strain_of }
+import ./rules/plan { Era }
+import ./rules/sheet { Sheet }
 
 pub fn length_text(millimeters: Int) -> Text { "{(millimeters + 5) / 10} cm" }
+
+pub table Standing | label: Str {
+  loose            | "Loose"
+  hinged           | "One pin"
+  untested         | "Two pins"
+  strained         | "Pins disagree"
+  settled          | "Settled"
+}
+
+pub fn standing_of(fit: Fit) -> Standing {
+  if fit.is_settled() { return :settled }
+  if fit.errors_mm.any(error => strain_of(error) != :snug) { return :strained }
+  match fit.errors_mm.size {
+    0 => :loose
+    1 => :hinged
+    else => :untested
+  }
+}
+
+pub fn advice(fit: Fit, era: Era) -> Text {
+  worst = fit.flagged else return first_step(era)
+  match standing_of(fit) {
+    :loose | :hinged =>
+      "One pin is a hinge. Pin a second, and the sheet will turn and scale to fit."
+    :untested => "Two pins can fit even when they're wrong. Do the walls line up? Pin a third."
+    :settled => "The pins agree, and the walls that survived now lie on top of each other."
+    :strained => "Pin {worst + 1} is the furthest out. " + remedy(fit.errors_mm.size)
+  }
+}
+
+fn first_step(era: Era) -> Text {
+  "Choose a ringed feature of {era.year} that you can also see on the {era.later().year} plan."
+}
+
+table remedy(pin_count: Int) -> Str {
+  ..=4 => "But a false pin drags true ones with it, so add another, or try pulling each in turn."
+  else => "Things do get moved and rebuilt. Pull it, and see whether the others relax."
+}
+
+// There's a note for each feature that has a namesake on the later plan but didn't survive.
+pub fn archive_notes(sheet: Sheet, beneath: Sheet) -> List<Text> {
+  var notes = List<Text>()
+  for id, feature in sheet.plan.features {
+    namesakes = beneath.plan.features.filter(other => other.kind == feature.kind)
+    if namesakes.is_empty() or namesakes.has(feature) { continue }
+    notes.push("{sheet.name_of(id)}: {feature.kind.fate} before {beneath.era.year}.")
+  }
+
+  notes
+}
 
 expect [4, 5, 1424].map(length_text) == ["0 cm", "1 cm", "142 cm"]

@@ -60,6 +60,8 @@ pub fn pull(pin: Pin) {
   refit(pins, @top_layer.pose)
 }
 
+pub fn read_archive() { @progress.on(@top).has_read_archive = true }
+
 pub fn start_sheet_again() { refit(Pins(), as_dealt) }
 
 fn refit(pins: Pins, resting: Pose) {

@@ -1,5 +1,5 @@
 // The fits here were worked out apart from the page, by least squares over complex numbers.
-import test_tabs { browser_only, css, open_tab, wait }
+import test_tabs { css, open_tab, wait }
 import ../playing { pin_namesakes, placing }
 
 with test_tabs
@@ -29,7 +29,7 @@ test "half a pin is dropped by Escape, by a second click, or by changing sheets"
   match each(0, 1, 2) {
     0 => tab.press("escape")
     1 => tab.click("Well, 1908")
-    else => tab.click("1816")
+    else => tab.click(css("#tab-1816"))
   }
 
   expect tab.count(css(".target")) == 0 and tab.count(css(".pin")) == 0
@@ -69,9 +69,11 @@ test "a double click pulls only one pin" {
 }
 
 test "a double click pins two features that already lie together" {
-  browser_only()  // Only real layout puts the target under the second click.
   tab = open_tab("/")
   pin_namesakes(tab, ["Stair", "Pillar"])
+
+  // Pointing moves the test to a real browser, which knows what lies under the second click.
+  tab.point_at("Well, 1908", 10.0, 10.0)
   tab.double_click("Well, 1908")
   expect tab.texts(css(".ends")) == ["Stair → Stair", "Pillar → Pillar", "Well → Well"]
 }

@@ -3,6 +3,7 @@ import ../art/lettering { surveyor_of }
 import ../rules/fit { largest_scale, smallest_scale }
 import ../rules/pose { Pose, shortest_turn }
 import ../state/game
+import ../words { advice, archive_notes }
 import ./pin_list { PinList }
 
 pub view SheetNotes() {
@@ -12,9 +13,36 @@ pub view SheetNotes() {
     <h2>{surveyor.title}</h2>
     <p>"{surveyor.signature}, {game.top.year}"</p>
   </hgroup>
+  <Advice/>
   <PinList/>
   <Dials/>
-  <button class="small" on.click={game.start_sheet_again()}>"Start this sheet again"</button>
+  <div class="row">
+    <button class="small" disabled={game.work.has_read_archive} on.click={game.read_archive()}>
+      "Hint from the archive"
+    </button>
+    <button class="small" on.click={game.start_sheet_again()}>"Start this sheet again"</button>
+  </div>
+  if game.work.has_read_archive { <Archive/> }
+}
+
+view Advice() {
+  <div class="advice">
+    <p role="status">
+      if game.picked is some(id) {
+        <b>"{game.top_sheet.name_of(id)}. "</b>
+        "Now choose the same thing on the {game.top.later().year} plan."
+      } else {
+        {advice(game.top_layer.fit, game.top)}
+      }
+    </p>
+    if game.picked is not none { <button on.click={game.pick(none)}>"Cancel"</button> }
+  </div>
+}
+
+view Archive() {
+  <ul class="archive" aria-label="From the estate's accounts">
+    for note in archive_notes(game.top_sheet, game.sheet_beneath) { <li>{note}</li> }
+  </ul>
 }
 
 view Dials() {
