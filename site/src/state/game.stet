@@ -23,6 +23,7 @@ pub live drawn_pose = glide.toward(@top_layer.pose)
 
 // These are where the sheets on the table are drawn, from the bottom up.
 pub live poses = @layers[..Int(@top)].map(layer => layer.pose) + [@drawn_pose]
+pub live lit = stack.lit_cells(@puzzle.sheets[..@poses.size], @poses)
 
 pub live sheet_beneath = @puzzle.sheet(@top.later())
 

@@ -1,4 +1,5 @@
 .glass {
+  position: relative;
   container-type: size;
   display: grid;
   place-items: center;
@@ -32,5 +33,19 @@ svg { display: block; width: 100%; overflow: visible; outline: none }
 
 .thread { stroke: #cc2222; stroke-width: 7; stroke-linecap: round; stroke-dasharray: 18 16 }
 .spring { fill: none; stroke: var(--strain); stroke-width: 8; stroke-linejoin: round }
+
+.light-count {
+  position: absolute;
+  inset: auto auto .6rem .6rem;
+  margin: 0;
+  padding: .2em .8em;
+  border-radius: 1em;
+  background: #241d14e0;
+  color: #ffe2a1;
+  font-size: clamp(.68rem, 2cqmin, .85rem);
+  pointer-events: none;
+}
+
+.light-count::before { content: "■ " / ""; color: #ffb914 }
 
 @keyframes arrive { from { opacity: 0 } }

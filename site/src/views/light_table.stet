@@ -7,6 +7,7 @@ import ../state/game
 import ../state/hand
 import ../state/thread
 import ./drawing { Drawing }
+import ./grid { Grid }
 import ./markers { Markers }
 
 pub view LightTable() {
@@ -34,6 +35,7 @@ pub view LightTable() {
             <Drawing sheet={sheet}/>
           </g>
         }
+        <Grid/>
         if game.freedom != :fixed { <Grips/> }
         <Springs/>
         if game.picked is some(ring) and thread.free_end is some(end) {
@@ -42,6 +44,7 @@ pub view LightTable() {
       </svg>
       <Markers/>
     </div>
+    <p class="light-count">"Light gets through {game.lit.size.with_noun("cell", "cells")}"</p>
   </div>
 }
 

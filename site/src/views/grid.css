@@ -1,0 +1,4 @@
+.lines { fill: none; stroke: #2c3138; stroke-opacity: .16; stroke-width: 2 }
+text { fill: #4c525a; font: 600 40px var(--font-sans); text-anchor: middle; dominant-baseline: central }
+
+.light { fill: #ffb914; pointer-events: none }
