@@ -1,6 +1,7 @@
 import widgets/tabs
 import ./state/game
 import ./views/light_table { LightTable }
+import ./views/shaft_notes { ShaftNotes }
 import ./views/sheet_notes { SheetNotes }
 import ./views/stages { Stages }
 
@@ -13,7 +14,9 @@ view Page() {
     <main>
       <tabs.Panel id="stages" class="desk">
         <LightTable/>
-        <aside class="notebook"><SheetNotes/></aside>
+        <aside class="notebook">
+          if game.stage == :drilling { <ShaftNotes/> } else { <SheetNotes/> }
+        </aside>
       </tabs.Panel>
     </main>
   </div>

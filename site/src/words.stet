@@ -43,6 +43,11 @@ table remedy(pin_count: Int) -> Str {
   else => "Things do get moved and rebuilt. Pull it, and see whether the others relax."
 }
 
+pub fn drilling_advice(unsettled: [Era]) -> Text {
+  era = unsettled.first() else return "All five plans agree. Choose the cell that still glows."
+  "The {era.year} plan isn't settled, so the light may mislead you. You can still choose a cell."
+}
+
 // There's a note for each feature that has a namesake on the later plan but didn't survive.
 pub fn archive_notes(sheet: Sheet, beneath: Sheet) -> List<Text> {
   var notes = List<Text>()

@@ -67,8 +67,25 @@ pub fn square(cell: Cell) -> Rect {
   Rect { left, top, right: left + cell_size, bottom: top + cell_size }
 }
 
+pub fn cell_under(at: Point) -> Cell? {
+  column = try (at.x / F64(cell_size)).floor().to_int(0, columns - 1)
+  row = try (at.y / F64(cell_size)).floor().to_int(0, rows - 1)
+  row * columns + column
+}
+
+// A step stops at the edge of the grid.
+pub fn neighbor(cell: Cell, across: Int, down: Int) -> Cell {
+  row = (cell / columns + down).clamp(0, rows - 1)
+  row * columns + (cell % columns + across).clamp(0, columns - 1)
+}
+
 pub fn column_name(column: Int) -> Text { "ABCDEFGHI"[column..column + 1] }
 pub fn cell_name(cell: Cell) -> Text { "{column_name(cell % columns)}{cell / columns + 1}" }
 
 expect [cell_name(0), cell_name(12), cell_name(53)] == ["A1", "D2", "I6"]
 expect square(12) == Rect { left: 600, top: 200, right: 800, bottom: 400 }
+
+expect [point(799.0, 200.0), point(-1.0, 0.0), point(0.0, 1200.0)].map(cell_under)
+  == [12, none, none]
+
+expect [neighbor(12, 1, -1), neighbor(8, 1, 0), neighbor(45, 0, 1)] == [4, 8, 45]

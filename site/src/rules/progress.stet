@@ -1,6 +1,7 @@
 // All that a player has done at one house. This is what's saved.
 import json { Json }
 import ./ground { Cell }
+import ./house { House }
 import ./pins { Pins }
 import ./plan { Era, era_count }
 import ./pose { Pose, point }
@@ -14,9 +15,20 @@ pub SheetWork is Json
 
 pub data Progress {
   sheets: List<SheetWork> = List.filled(era_count, SheetWork {}),
-  drilled: List<Cell> = [],
+  drilled: Set<Cell> = Set(),
 } where sheets.size == era_count
 
 pub Progress is Json
 
 pub fn Progress.on(self, era: Era) -> edit SheetWork { @sheets[Int(era)] }
+
+pub data Strike { key cell: Cell, era: Era }
+
+pub fn Progress.strikes(self, house: House) -> List<Strike> {
+  var found = List<Strike>()
+  for cell in @drilled {
+    if house.drill(cell) is some(era) { found.push(Strike { cell, era }) }
+  }
+
+  found
+}

@@ -1,8 +1,9 @@
 // Which house is on the table, and what the player has done to it.
 import ../builder/builder
+import ../rules/ground { Cell }
 import ../rules/handling { freedom_with }
 import ../rules/pins { Pin, Pins }
-import ../rules/plan { Era, FeatureId }
+import ../rules/plan { Era, FeatureId, old_eras }
 import ../rules/pose { Pose }
 import ../rules/progress { Progress, SheetWork, as_dealt }
 import ../rules/stack
@@ -11,9 +12,17 @@ import ./glide
 pub live puzzle = builder.build(1)
 pub var progress = Progress {}
 pub live layers = stack.lay(@puzzle, @progress)
+pub live unsettled = old_eras.filter(era => not @layers[Int(era)].fit.is_settled())
+pub live is_solved = @progress.drilled.has(@puzzle.house.shaft)
+
+pub type Stage = pinning(Era) | drilling
+
+pub const stages: List<Stage> = old_eras.map(era => Stage.pinning(era)) + [Stage.drilling]
+
+pub var stage = Stage.pinning(:edwardian)
 
 // This is the era of the top sheet. Older sheets are still in the drawer.
-pub var top = Era.edwardian
+pub live top = if @stage is :pinning(era) { era } else { Era.jacobean }
 
 pub live top_sheet = @puzzle.sheet(@top)
 pub live top_layer = @layers[Int(@top)]
@@ -34,11 +43,19 @@ pub live marks_below = @sheet_beneath.marks.map(mark => @layers[Int(@top.later()
 // This is the top sheet's half of a pin that's waiting for its other half.
 pub var picked: FeatureId? = none
 
-pub fn take_up(era: Era) {
+pub fn go_to(next: Stage) {
   glide.finish()
   @picked = none
-  @top = era
+  @stage = next
 }
+
+pub live next_stage = if @unsettled.first() is some(era) {
+  Stage.pinning(era)
+} else {
+  Stage.drilling
+}
+
+pub fn drill(cell: Cell) { @progress.drilled.add(cell) }
 
 pub fn move_to(pose: Pose) {
   if @freedom == :fixed { return }

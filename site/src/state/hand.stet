@@ -1,8 +1,11 @@
-// Turns the pointer and the keys on the light table into moves of the top sheet.
+// Turns the pointer and the keys on the light table into moves of the top sheet, or, once it's
+// time to drill, into the choice of a cell.
 import extra/gestures
+import ../rules/ground { cell_under }
 import ../rules/handling { pivot, swung }
 import ../rules/pose { Point, Pose, point }
 import ../rules/stack { table_top }
+import ./drilling
 import ./game
 
 // A press this many pixels from a corner takes hold of the corner.
@@ -27,6 +30,7 @@ pub fn press(event: PointerEvent) {
 
 pub fn move(event: PointerEvent) {
   motion = @pointers.move(event) else return
+  if game.stage == :drilling { return }
   step = point(motion.dx, motion.dy) * centimeters_per_pixel(event)
   pose = game.top_layer.pose
   if motion.pointer_count == 1 and (@holds_corner or game.freedom == :hinged) {
@@ -39,14 +43,26 @@ pub fn move(event: PointerEvent) {
 
 pub fn lift(event: PointerEvent) {
   is_tap = @pointers.lift(event)
-  if is_tap { game.pick(none) }
+  if not is_tap { return }
+  match game.stage {
+    :pinning(_) => game.pick(none)
+    :drilling => drilling.choose(cell_under(table_point(event)))
+  }
 }
 
 pub fn cancel(event: PointerEvent) { @pointers.cancel(event) }
 
 pub fn press_key(event: KeyEvent) {
+  if event.key == "Enter" and game.stage == :drilling { drilling.drill() }
   (across, down) = direction(event.key) else return
   event.prevent_default()
+  match game.stage {
+    :pinning(_) => nudge(across, down)
+    :drilling => drilling.step(across, down)
+  }
+}
+
+fn nudge(across: Int, down: Int) {
   pose = game.top_layer.pose
   game.move_to(Pose { ..pose, shift: pose.shift + point(F64(across), F64(down)) * 25.0 })
 }

@@ -2,3 +2,6 @@
 text { fill: #4c525a; font: 600 40px var(--font-sans); text-anchor: middle; dominant-baseline: central }
 
 .light { fill: #ffb914; pointer-events: none }
+
+.chosen { fill: none; stroke: #cc2222; stroke-width: 12; stroke-dasharray: 100; stroke-dashoffset: 50 }
+.hole { fill: #cc2222; stroke: white; stroke-width: 8; stroke-linecap: round }

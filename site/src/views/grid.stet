@@ -1,6 +1,7 @@
 // Today's grid of cells, which glow wherever no wall on the table crosses them.
 import ../art/paths { rectangles }
 import ../rules/ground { cell_count, cell_name, cell_size, column_name, columns, rows, square }
+import ../state/drilling
 import ../state/game
 
 const all_squares = rectangles(List.filled_by(cell_count, cell => square(cell)))
@@ -20,4 +21,15 @@ pub view Grid() {
       <path class="lit" data-cell={cell_name(cell)} d={rectangles([square(cell).grown(-9)])}/>
     }
   </g>
+}
+
+pub view DrillMarks() {
+  for strike in drilling.strikes {
+    middle = square(strike.cell).middle()
+    <g class="hole" transform="translate({middle.x} {middle.y})">
+      <circle r="46"/>
+      <path d="M-18-18 18 18M18-18-18 18"/>
+    </g>
+  }
+  if drilling.chosen is some(cell) { <path class="chosen" d={rectangles([square(cell)])}/> }
 }

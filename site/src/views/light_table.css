@@ -1,8 +1,6 @@
 .glass {
   position: relative;
   container-type: size;
-  display: grid;
-  place-items: center;
   overflow: clip;
   border-radius: 10px;
   background: radial-gradient(ellipse at 48% 45%, #fffdf4 25%, #efe6cd 70%, #cfc09b);
@@ -11,13 +9,21 @@
 }
 
 /* This has the shape of `table_top`, and is as large as the glass allows. */
-.surface { position: relative; width: min(100cqw, 100cqh * 3200 / 2320) }
+.surface {
+  position: absolute;
+  top: 50%;
+  left: 50%;
+  translate: -50% -50%;
+  width: calc(min(100cqw, 100cqh * 3200 / 2320) * var(--zoom, 1));
+  transition: width .6s, translate .6s;
+}
+
 svg { display: block; width: 100%; overflow: visible; outline: none }
 .glass:has(svg:focus-visible) { outline: 2px solid var(--gold); outline-offset: 5px }
 
 /* A finger scrolls the page unless there's a sheet that it could move. */
-.is-loose, .is-hinged { cursor: grab; touch-action: none }
-.is-loose:active, .is-hinged:active { cursor: grabbing }
+.movable { cursor: grab; touch-action: none }
+.movable:active { cursor: grabbing }
 
 .grip { cursor: alias }
 .grip circle { fill: var(--ink) }
@@ -30,6 +36,10 @@ svg { display: block; width: 100%; overflow: visible; outline: none }
 
 /* While a pin waits for its other half, the top sheet fades to show the one beneath. */
 .picking .top { --paper-strength: .08; --wall-strength: .2; --detail-strength: .15; --symbol-strength: .2 }
+
+/* For drilling, the view closes in on the grid, and every century's walls show equally. */
+.drilling { --zoom: 1.42; translate: -46.5% -48%; cursor: crosshair }
+.drilling .sheet { --paper-strength: .16; --wall-strength: .55; --detail-strength: 0; --symbol-strength: 0 }
 
 .thread { stroke: #cc2222; stroke-width: 7; stroke-linecap: round; stroke-dasharray: 18 16 }
 .spring { fill: none; stroke: var(--strain); stroke-width: 8; stroke-linejoin: round }

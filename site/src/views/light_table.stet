@@ -7,16 +7,19 @@ import ../state/game
 import ../state/hand
 import ../state/thread
 import ./drawing { Drawing }
-import ./grid { Grid }
+import ./grid { DrillMarks, Grid }
 import ./markers { Markers }
 
 pub view LightTable() {
+  is_drilling = game.stage == :drilling
+  can_move = not is_drilling and game.freedom != :fixed
+
   <div class="glass">
-    <div class="surface" class.picking={game.picked is not none}>
+    <div class="surface" class.drilling={is_drilling} class.picking={game.picked is not none}>
       <svg
         id="table"
         viewBox="{xy(table_top.low)} {xy(table_top.size())}"
-        class="is-{game.freedom.name}"
+        class.movable={can_move}
         role="application"
         aria-label="Light table, which takes the arrow keys"
         tabindex="0"
@@ -36,13 +39,13 @@ pub view LightTable() {
           </g>
         }
         <Grid/>
-        if game.freedom != :fixed { <Grips/> }
-        <Springs/>
+        if can_move { <Grips/> }
+        if is_drilling { <DrillMarks/> } else { <Springs/> }
         if game.picked is some(ring) and thread.free_end is some(end) {
           <path class="thread" d="M{xy(game.marks_above[ring])}L{xy(end)}"/>
         }
       </svg>
-      <Markers/>
+      if not is_drilling { <Markers/> }
     </div>
     <p class="light-count">"Light gets through {game.lit.size.with_noun("cell", "cells")}"</p>
   </div>

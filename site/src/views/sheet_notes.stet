@@ -35,8 +35,22 @@ view Advice() {
         {advice(game.top_layer.fit, game.top)}
       }
     </p>
-    if game.picked is not none { <button on.click={game.pick(none)}>"Cancel"</button> }
+    if game.picked is not none {
+      <button on.click={game.pick(none)}>"Cancel"</button>
+    } else if game.top_layer.fit.is_settled() {
+      <button class="primary" on.click={go_on()}>
+        match game.next_stage {
+          :pinning(era) => "Take up the {era.year} plan"
+          :drilling => "Place the shaft"
+        }
+      </button>
+    }
   </div>
+}
+
+fn go_on() {
+  game.go_to(game.next_stage)
+  Window.focus("table")
 }
 
 view Archive() {

@@ -6,3 +6,4 @@ small { font-size: .76rem; color: var(--muted-foreground); white-space: nowrap }
 .is-strained { color: #ff9a8f }
 
 .thumbnail { grid-row: span 2; width: 2.5rem; height: 2.5rem; border-radius: 3px; background: var(--paper); stroke: var(--ink); stroke-width: 30 }
+.shaft { --tint: var(--gold); --paper: var(--gold); --ink: none; fill: #241d14 }

@@ -1,7 +1,7 @@
 // The row of tabs that leads back through the centuries.
 import widgets/tabs
 import ../art/paths { rectangles, transform }
-import ../rules/plan { Era, old_eras }
+import ../rules/plan { Era }
 import ../state/game
 import ../words { standing_of }
 
@@ -9,12 +9,29 @@ pub view Stages() {
   <tabs.Tabs
     id="stages"
     aria-label="Plans"
-    items={old_eras}
-    selected={game.top}
-    on.select={game.take_up(value)}
+    items={game.stages}
+    selected={game.stage}
+    on.select={game.go_to(value)}
   >
-    view label(era) { <SheetTab era={era}/> }
+    view label(stage) {
+      match stage {
+        :pinning(era) => <SheetTab era={era}/>
+        :drilling => <ShaftTab/>
+      }
+    }
   </tabs.Tabs>
+}
+
+view ShaftTab() {
+  <span id="tab-shaft" class="stage shaft">
+    <svg class="thumbnail" viewBox="0 0 40 40" aria-hidden="true">
+      <path d="M20 8l8 10H12zM20 32l8-10H12z"/>
+    </svg>
+    <b>"Shaft"</b>
+    <small class.is-settled={game.is_solved}>
+      if game.is_solved { "Sunk" } else { "Not sunk" }
+    </small>
+  </span>
 }
 
 view SheetTab(era: Era) {

@@ -1,0 +1,30 @@
+import test_tabs { css, open_tab, wait }
+import ../playing { align_all, light_table, placing, press_keys }
+
+with test_tabs
+
+test "with every sheet settled one cell glows, and drilling it sinks the shaft" {
+  tab = open_tab("/")
+  align_all(tab, 1)
+  expect tab.is_visible("Light gets through 1 cell") and tab.has_text(css(".advice"), "All five")
+  expect tab.attribute(css(".lit"), "data-cell") == "A2"
+  tab.point_at(light_table, 20.0, 380.0)
+  tab.pointer_down()
+  tab.pointer_up()
+  expect tab.texts(css("#tab-shaft small")) == ["Not sunk"]
+  tab.click("Drill at A2")
+  expect tab.texts(css("#tab-shaft small")) == ["Sunk"]
+}
+
+test "drilling early is warned of, and each wrong hole is listed once with the wall it struck" {
+  tab = open_tab("/")
+  tab.click(css("#tab-shaft"))
+  expect tab.has_text(css(".advice"), "The 1908 plan isn't settled")
+  before = placing(tab)
+  press_keys(tab, "enter right enter enter down right right right right right enter")
+  expect tab.texts(css(".strike"))
+    == ["At A1 the drill struck a wall of 1908.", "At F2 the drill struck a wall of 1611."]
+  expect tab.attribute(css(".hole + .hole"), "transform") == "translate(1100 300)"
+  expect tab.is_disabled("Drill at F2") and placing(tab) == before
+  expect tab.texts(css("#tab-shaft small")) == ["Not sunk"]
+}

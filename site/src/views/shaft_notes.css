@@ -1,0 +1,2 @@
+.strike { color: var(--tint) }
+.strike::before { content: "✕ " / ""; color: #ff9a8f }
