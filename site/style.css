@@ -54,3 +54,7 @@ h1 em { display: block; color: var(--gold) }
   color: white;
   font: 700 .72rem / 1 var(--font-sans);
 }
+
+@media (prefers-reduced-motion: reduce) {
+  * { animation: none !important; transition: none !important }
+}

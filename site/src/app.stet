@@ -1,7 +1,8 @@
 import widgets/tabs
 import ./state/game
+import ./views/cutaway { Cutaway }
 import ./views/light_table { LightTable }
-import ./views/shaft_notes { ShaftNotes }
+import ./views/shaft_notes { ShaftNotes, SolvedNotes }
 import ./views/sheet_notes { SheetNotes }
 import ./views/stages { Stages }
 
@@ -13,10 +14,15 @@ view Page() {
     </header>
     <main>
       <tabs.Panel id="stages" class="desk">
-        <LightTable/>
-        <aside class="notebook">
-          if game.stage == :drilling { <ShaftNotes/> } else { <SheetNotes/> }
-        </aside>
+        if game.stage == :drilling and game.is_solved {
+          <Cutaway house={game.puzzle.house}/>
+          <aside class="notebook"><SolvedNotes/></aside>
+        } else {
+          <LightTable/>
+          <aside class="notebook">
+            if game.stage == :drilling { <ShaftNotes/> } else { <SheetNotes/> }
+          </aside>
+        }
       </tabs.Panel>
     </main>
   </div>

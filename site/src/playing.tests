@@ -28,6 +28,7 @@ pub fn pin_namesakes(tab: BrowserTab, names: [Str]) {
 
 // Pins every sheet truly, and follows the page's own buttons as far as the drilling.
 pub fn align_all(tab: BrowserTab, number: HouseNumber) {
+  tab.set_reduced_motion(true)
   puzzle = build(number)
   for era in old_eras {
     for pin in true_pins(puzzle, era) {

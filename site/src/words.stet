@@ -48,6 +48,15 @@ pub fn drilling_advice(unsettled: [Era]) -> Text {
   "The {era.year} plan isn't settled, so the light may mislead you. You can still choose a cell."
 }
 
+pub fn verdict(strikes: Int, hints: Int) -> Text {
+  help = if hints == 0 { "no hints" } else { hints.with_noun("hint", "hints") }
+  if strikes == 0 {
+    return "You found it with your first hole, and {help}. Not a stone was harmed."
+  }
+
+  "You found it after {strikes.with_noun("wrong hole", "wrong holes")}, with {help}."
+}
+
 // There's a note for each feature that has a namesake on the later plan but didn't survive.
 pub fn archive_notes(sheet: Sheet, beneath: Sheet) -> List<Text> {
   var notes = List<Text>()

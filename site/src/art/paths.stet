@@ -13,6 +13,8 @@ pub fn rectangles(rects: [Rect]) -> Text {
   rects.map(rect => "M{rect.left} {rect.top}H{rect.right}V{rect.bottom}H{rect.left}Z").join("")
 }
 
+pub fn polygon(corners: [Point]) -> Text { "M{corners.map(xy).join("L")}Z" }
+
 // A zigzag with a set number of turns, so that it looks stretched when it's long.
 pub fn spring(from: Point, to: Point) -> Text {
   sideways = (to - from).normalize_or_zero().perpendicular() * 16.0

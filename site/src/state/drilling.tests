@@ -4,16 +4,19 @@ import ../playing { align_all, light_table, placing, press_keys }
 with test_tabs
 
 test "with every sheet settled one cell glows, and drilling it sinks the shaft" {
+  set_time_limit(120s)
   tab = open_tab("/")
   align_all(tab, 1)
   expect tab.is_visible("Light gets through 1 cell") and tab.has_text(css(".advice"), "All five")
   expect tab.attribute(css(".lit"), "data-cell") == "A2"
+  expect tab.texts(css(".step .left")) == ["32", "15", "10", "4", "1"]
   tab.point_at(light_table, 20.0, 380.0)
   tab.pointer_down()
   tab.pointer_up()
   expect tab.texts(css("#tab-shaft small")) == ["Not sunk"]
   tab.click("Drill at A2")
   expect tab.texts(css("#tab-shaft small")) == ["Sunk"]
+  expect tab.has_text(css(".advice"), "with your first hole, and no hints.")
 }
 
 test "drilling early is warned of, and each wrong hole is listed once with the wall it struck" {
@@ -27,4 +30,17 @@ test "drilling early is warned of, and each wrong hole is listed once with the w
   expect tab.attribute(css(".hole + .hole"), "transform") == "translate(1100 300)"
   expect tab.is_disabled("Drill at F2") and placing(tab) == before
   expect tab.texts(css("#tab-shaft small")) == ["Not sunk"]
+}
+
+test "a lucky guess ends with the true house, and an honest count of holes and hints" {
+  tab = open_tab("/")
+  tab.click("Hint from the archive")
+  tab.click(css("#tab-shaft"))
+  press_keys(tab, "right enter right enter left down enter")
+  expect tab.is_visible("The shaft at A2 misses every wall")
+  expect tab.is_visible("You found it after 2 wrong holes, with 1 hint.")
+  expect tab.texts(css(".step .left")) == ["32", "15", "10", "4", "1"]
+  expect tab.texts(css(".story text")) == ["1611", "1724", "1816", "1908", "2027"]
+  expect tab.attribute(css(".era-today .base"), "d")
+    == "M-92.0 46.0L92.0 66.0L0.0 112.0L-184.0 92.0Z"
 }

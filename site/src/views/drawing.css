@@ -5,7 +5,7 @@
   fill: var(--paper);
   fill-opacity: var(--paper-strength, .6);
   stroke: var(--ink);
-  stroke-opacity: .4;
+  stroke-opacity: var(--edge-strength, .4);
   stroke-width: 3;
 }
 

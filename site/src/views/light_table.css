@@ -39,7 +39,7 @@ svg { display: block; width: 100%; overflow: visible; outline: none }
 
 /* For drilling, the view closes in on the grid, and every century's walls show equally. */
 .drilling { --zoom: 1.42; translate: -46.5% -48%; cursor: crosshair }
-.drilling .sheet { --paper-strength: .16; --wall-strength: .55; --detail-strength: 0; --symbol-strength: 0 }
+.drilling .sheet { mix-blend-mode: multiply; --paper-strength: .14; --wall-strength: .5; --edge-strength: .12; --detail-strength: 0; --symbol-strength: 0 }
 
 .thread { stroke: #cc2222; stroke-width: 7; stroke-linecap: round; stroke-dasharray: 18 16 }
 .spring { fill: none; stroke: var(--strain); stroke-width: 8; stroke-linejoin: round }

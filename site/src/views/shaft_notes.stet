@@ -1,34 +1,62 @@
-// The notebook's page for choosing where the shaft goes.
-import ../rules/ground { cell_name }
+// The notebook's pages for choosing where the shaft goes, and for when it's sunk.
+import ../rules/ground { cell_count, cell_name }
+import ../rules/plan { Era }
+import ../rules/pose { Pose }
+import ../rules/stack { lit_cells }
 import ../state/drilling
 import ../state/game
-import ../words { drilling_advice }
+import ../words { drilling_advice, verdict }
 
 pub view ShaftNotes() {
   <hgroup>
     <h2>"Sink the shaft"</h2>
     <p>"Just one cell has never had a wall in it"</p>
   </hgroup>
-  <div class="advice">
+  <div class="advice" role="status">
     <p>{drilling_advice(game.unsettled)}</p>
-    <div class="stack" role="status">
-      if drilling.chosen is some(cell) {
-        <button
-          class="primary"
-          disabled={game.progress.drilled.has(cell)}
-          on.click={drilling.drill()}
-        >
-          "Drill at {cell_name(cell)}"
-        </button>
-      }
-    </div>
+    if drilling.chosen is some(cell) {
+      <button
+        class="primary"
+        disabled={game.progress.drilled.has(cell)}
+        on.click={drilling.drill()}
+      >
+        "Drill at {cell_name(cell)}"
+      </button>
+    }
   </div>
-  <div class="stack" role="log">
+  <div role="log">
     for strike in drilling.strikes {
       <p class="strike era-{strike.era.name}">
         "At {cell_name(strike.cell)} the drill struck a wall of {strike.era.year}."
       </p>
     }
   </div>
-  if game.is_solved { <p>"The shaft is sunk."</p> }
+  <Narrowing poses={game.poses}/>
+}
+
+pub view SolvedNotes() {
+  hints = game.progress.sheets.count(work => work.has_read_archive)
+
+  <hgroup>
+    <h2>"Going down"</h2>
+    <p>"The shaft at {cell_name(game.puzzle.house.shaft)} misses every wall"</p>
+  </hgroup>
+  <div class="advice">
+    <p role="status">{verdict(drilling.strikes.size, hints)}</p>
+  </div>
+  <Narrowing poses={game.puzzle.sheets.map(sheet => sheet.true_pose())}/>
+}
+
+view Narrowing(poses: List<Pose>) {
+  <section>
+    <h3>"Cells left clear as each plan is added"</h3>
+    for i, era in Era.all[..poses.size] key i {
+      left = lit_cells(game.puzzle.sheets[..i + 1], poses).size
+      <div class="step era-{era.name}">
+        <b>"{era.year}"</b>
+        <span class="bar" style.width="{F64(left) * 100.0 / F64(cell_count)}%"></span>
+        <span class="left">"{left}"</span>
+      </div>
+    }
+  </section>
 }
