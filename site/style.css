@@ -19,6 +19,7 @@ body { background: radial-gradient(ellipse at 38% 50%, #2e261d, #15110d 80%) fix
 .studio { display: grid; grid-template: auto minmax(0, 1fr) / minmax(0, 1fr); gap: 1.1rem; height: 100dvh; min-height: 34rem; padding: .75rem 1.5rem 1.25rem }
 .studio > header { display: flex; gap: .6rem 2rem; align-items: center }
 .studio > main { display: grid; grid-template: minmax(0, 1fr) / minmax(0, 1fr) }
+.tools { display: flex; gap: .4rem }
 .desk { display: grid; grid-template: minmax(0, 1fr) / minmax(0, 1fr) 20rem; gap: 1.5rem; padding: 0 }
 
 .notebook { display: flex; flex-direction: column; gap: 1.1rem; overflow-y: auto; padding: .25rem }
@@ -27,7 +28,7 @@ body { background: radial-gradient(ellipse at 38% 50%, #2e261d, #15110d 80%) fix
 .notebook h2 { font: 500 1.65rem / 1.15 var(--font-heading); color: var(--tint, var(--gold)) }
 
 .advice { display: grid; gap: .7rem; padding: .85rem 1rem; border-radius: 8px; background: #ffe9bd14; font: 1.08rem / 1.35 var(--font-heading) }
-.advice button { font-family: var(--font-sans); font-size: .9rem }
+.advice :is(button, a) { font-family: var(--font-sans); font-size: .9rem }
 
 h1 { margin: 0; font-size: 1.6rem; font-weight: 500; line-height: 1; white-space: nowrap }
 h1 em { display: block; color: var(--gold) }

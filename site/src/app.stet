@@ -1,6 +1,8 @@
+import widgets/dialog
 import widgets/tabs
 import ./state/game
 import ./views/cutaway { Cutaway }
+import ./views/houses { HousePicker }
 import ./views/light_table { LightTable }
 import ./views/shaft_notes { ShaftNotes, SolvedNotes }
 import ./views/sheet_notes { SheetNotes }
@@ -11,6 +13,7 @@ view Page() {
     <header>
       <h1>"One House, " <em>"Five Centuries"</em></h1>
       <Stages/>
+      <div class="tools"><HousePicker/></div>
     </header>
     <main>
       <tabs.Panel id="stages" class="desk">
@@ -25,5 +28,6 @@ view Page() {
         }
       </tabs.Panel>
     </main>
+    <dialog.ConfirmDialog/>
   </div>
 }

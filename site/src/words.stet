@@ -1,7 +1,16 @@
 // What the page says about the state of play.
+import ./builder/builder { HouseNumber }
 import ./rules/fit { Fit, strain_of }
 import ./rules/plan { Era }
 import ./rules/sheet { Sheet }
+
+// The lists' sizes have no common factor, so no pair comes round again until all have been used.
+const places = "Wren Alder Fox Harrow Quince Thorn Mill Rook Sallow Teasel Larch".words().list()
+const dwellings = "Court Hall Grange Lodge Manor End".words().list()
+
+pub fn house_name(number: HouseNumber) -> Text {
+  "{places[(number - 1) % places.size]} {dwellings[(number - 1) % dwellings.size]}"
+}
 
 pub fn length_text(millimeters: Int) -> Text { "{(millimeters + 5) / 10} cm" }
 

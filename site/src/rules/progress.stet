@@ -16,6 +16,7 @@ pub SheetWork is Json
 pub data Progress {
   sheets: List<SheetWork> = List.filled(era_count, SheetWork {}),
   drilled: Set<Cell> = Set(),
+  is_solved: Bool = false,  // This is kept so that listing the houses needn't build them.
 } where sheets.size == era_count
 
 pub Progress is Json

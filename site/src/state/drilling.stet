@@ -1,11 +1,18 @@
 // Choosing a cell for the shaft, and drilling it.
 import ../rules/ground { Cell, neighbor }
 import ./game
+import ./saves
 
 pub var chosen: Cell? = none
 
 // These are the holes that struck a wall, in the order that they were drilled.
 pub live strikes = game.progress.strikes(game.puzzle.house)
+
+task forget_choice {
+  restart on saves.number, game.stage
+
+  @chosen = none
+}
 
 pub fn choose(cell: Cell?) { @chosen = cell }
 
@@ -14,5 +21,7 @@ pub fn step(across: Int, down: Int) {
 }
 
 pub fn drill() {
-  if @chosen is some(cell) { game.drill(cell) }
+  cell = @chosen else return
+  game.drill(cell)
+  if game.is_solved { Window.focus("next-house") }
 }

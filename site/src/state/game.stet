@@ -1,4 +1,4 @@
-// Which house is on the table, and what the player has done to it.
+// What's on the table, and the moves that a player can make.
 import ../builder/builder
 import ../rules/ground { Cell }
 import ../rules/handling { freedom_with }
@@ -8,12 +8,13 @@ import ../rules/pose { Pose }
 import ../rules/progress { Progress, SheetWork, as_dealt }
 import ../rules/stack
 import ./glide
+import ./saves
 
-pub live puzzle = builder.build(1)
-pub var progress = Progress {}
+pub live puzzle = builder.build(saves.number)
+pub live progress = saves.progress
 pub live layers = stack.lay(@puzzle, @progress)
 pub live unsettled = old_eras.filter(era => not @layers[Int(era)].fit.is_settled())
-pub live is_solved = @progress.drilled.has(@puzzle.house.shaft)
+pub live is_solved = @progress.is_solved
 
 pub type Stage = pinning(Era) | drilling
 
@@ -55,12 +56,24 @@ pub live next_stage = if @unsettled.first() is some(era) {
   Stage.drilling
 }
 
-pub fn drill(cell: Cell) { @progress.drilled.add(cell) }
+// A house opens where its work was left.
+task resume {
+  restart on saves.number
+
+  go_to(if @is_solved { :drilling } else { @next_stage })
+}
+
+pub fn start_house_again() {
+  saves.erase(saves.number)
+  go_to(stages[0])
+}
+
+pub fn drill(cell: Cell) { saves.save_hole(cell, @puzzle.house.drill(cell) is none) }
 
 pub fn move_to(pose: Pose) {
   if @freedom == :fixed { return }
   glide.finish()
-  @progress.on(@top).resting = pose
+  saves.save_work(@top, SheetWork { ..@work, resting: pose })
 }
 
 pub fn pick(feature: FeatureId?) { @picked = feature }
@@ -78,13 +91,14 @@ pub fn pull(pin: Pin) {
   refit(pins, @top_layer.pose)
 }
 
-pub fn read_archive() { @progress.on(@top).has_read_archive = true }
+pub fn read_archive() {
+  saves.save_work(@top, SheetWork { ..@work, has_read_archive: true })
+}
 
 pub fn start_sheet_again() { refit(Pins(), as_dealt) }
 
 fn refit(pins: Pins, resting: Pose) {
   glide.set_off(@drawn_pose)
   @picked = none
-  changed = SheetWork { ..@work, pins, resting }
-  @progress.on(@top) = changed
+  saves.save_work(@top, SheetWork { ..@work, pins, resting })
 }

@@ -1,11 +1,14 @@
 // The notebook's pages for choosing where the shaft goes, and for when it's sunk.
+import widgets/dialog
+import ../builder/builder { house_count }
 import ../rules/ground { cell_count, cell_name }
 import ../rules/plan { Era }
 import ../rules/pose { Pose }
 import ../rules/stack { lit_cells }
 import ../state/drilling
 import ../state/game
-import ../words { drilling_advice, verdict }
+import ../state/saves
+import ../words { drilling_advice, house_name, verdict }
 
 pub view ShaftNotes() {
   <hgroup>
@@ -35,6 +38,7 @@ pub view ShaftNotes() {
 }
 
 pub view SolvedNotes() {
+  next = saves.number % house_count + 1
   hints = game.progress.sheets.count(work => work.has_read_archive)
 
   <hgroup>
@@ -43,8 +47,19 @@ pub view SolvedNotes() {
   </hgroup>
   <div class="advice">
     <p role="status">{verdict(drilling.strikes.size, hints)}</p>
+    <a class="button primary" href="?house={next}" id="next-house">"On to {house_name(next)}"</a>
   </div>
   <Narrowing poses={game.puzzle.sheets.map(sheet => sheet.true_pose())}/>
+  <button class="small" on.click={await ask_to_start_again()}>"Play this house again"</button>
+}
+
+fn ask_to_start_again() {
+  house = saves.number
+  question = "Erase your work on {house_name(house)}?"
+  agreed = await dialog.confirm(question, accept: "Erase", is_destructive: true)
+
+  // Back may have opened another house while the question was up.
+  if agreed and saves.number == house { game.start_house_again() }
 }
 
 view Narrowing(poses: List<Pose>) {

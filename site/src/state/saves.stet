@@ -1,0 +1,44 @@
+// Which house is open, and the work on every house, which the browser keeps.
+import router
+import storage
+import ../builder/builder { HouseNumber }
+import ../rules/ground { Cell }
+import ../rules/plan { Era }
+import ../rules/progress { Progress, SheetWork }
+
+live houses = storage.slot("houses", Map<Int, Progress>())
+live last_opened = storage.slot("last-opened", 1)
+
+// This is read once, so that opening a house in another tab doesn't change this one's.
+var resumed: HouseNumber = HouseNumber.of(@last_opened.value) else 1
+
+pub live number: HouseNumber = parse_number(router.query("house") else "") else @resumed
+pub live progress = progress_at(@number) else Progress {}
+
+fn parse_number(text: Str) -> HouseNumber? { HouseNumber.of(try text.to_int()) }
+
+task remember_house {
+  restart on @number
+
+  @last_opened.set(@number)
+}
+
+pub fn progress_at(house: HouseNumber) -> Progress? { @houses.value.get(house) }
+
+pub fn save_work(era: Era, work: SheetWork) {
+  house = @number
+  @houses.change(all => all.get_or_insert(house, Progress {}).on(era) = copy work)
+}
+
+pub fn save_hole(cell: Cell, is_shaft: Bool) {
+  house = @number
+  @houses.change(all => {
+    edit saved = all.get_or_insert(house, Progress {})
+    saved.drilled.add(cell)
+    if is_shaft { saved.is_solved = true }
+  })
+}
+
+pub fn erase(house: HouseNumber) {
+  @houses.change(all => all.retain((other, _) => other != house))
+}

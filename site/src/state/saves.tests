@@ -1,0 +1,83 @@
+import test_tabs { css, open_tab, wait }
+import ../playing { align_all, pin_namesakes, placing, press_keys }
+
+with test_tabs
+
+test "a reload keeps the pins, and opens the first sheet that isn't settled" {
+  tab = open_tab("/")
+  pin_namesakes(tab, ["Stair", "Pillar", "Well"])
+  fitted = placing(tab)
+  tab.reload()
+  expect tab.texts(css("h2")) == ["The Principal Floor"]
+  expect tab.attribute(css(".sheet.beneath"), "transform") == fitted
+}
+
+test "each house keeps its own work, and half a pin isn't carried to the next" {
+  tab = open_tab("/")
+  pin_namesakes(tab, ["Stair"])
+  tab.click("Well, 1908")
+  tab.click("Wren Court")
+  expect tab.texts(css("nav small")) == ["begun"]
+  tab.click("Fox Grange")
+  expect tab.texts(css("#houses")) == ["Fox Grange"]
+    and tab.count(css(".pin, .target, dialog")) == 0
+  tab.back()
+  expect tab.texts(css(".ends")) == ["Stair → Stair"]
+  tab.forward()
+  tab.visit("/")
+  expect tab.texts(css("#houses")) == ["Fox Grange"]
+}
+
+test "a solved house stays solved, and leads to another that can be solved" {
+  set_time_limit(120s)
+  tab = open_tab("/")
+  tab.click(css("#tab-shaft"))
+  press_keys(tab, "down down enter")
+  tab.reload()
+  tab.click("On to Alder Hall")
+  align_all(tab, 2)
+  expect tab.is_visible("Light gets through 1 cell") and tab.count(css(".chosen")) == 0
+  tab.click("Alder Hall")
+  expect tab.texts(css("nav small")) == ["sunk", "begun"]
+}
+
+test "playing a house again asks first" {
+  tab = open_tab("/")
+  pin_namesakes(tab, ["Stair"])
+  tab.click(css("#tab-shaft"))
+  press_keys(tab, "down down enter")
+  tab.click("Play this house again")
+  tab.press("escape")
+  expect tab.texts(css(".stage small")) == ["One pin", "Loose", "Loose", "Loose", "Sunk"]
+  tab.click("Play this house again")
+  tab.click("Erase")
+  expect tab.texts(css(".stage small")) == ["Loose", "Loose", "Loose", "Loose", "Not sunk"]
+}
+
+test "two tabs add to the same work, even with a pin half made" {
+  (first, second) = (open_tab("/"), open_tab("/"))
+  first.click("Well, 1908")
+  pin_namesakes(second, ["Stair"])
+  first.click("Well, 2027")
+  wait(1s)
+  for tab in [first, second] {
+    expect tab.texts(css(".ends")) == ["Stair → Stair", "Well → Well"]
+  }
+}
+
+test "an address that names no house opens the first" {
+  tab = open_tab("/?house={each("0", "61", "wren", "")}")
+  expect tab.texts(css("#houses")) == ["Wren Court"]
+}
+
+test "saved pins are used only if they name real features, once each" {
+  (pins, shown) = each(
+    (`{"above":6,"below":0}`, 1),
+    (`{"above":7,"below":0}`, 0),
+    (`{"above":1,"below":0},{"above":2,"below":0}`, 0),
+  )
+  tab = open_tab("/")
+  tab.store(:local, "houses", `[[1,{"sheets":[{},{"pins":{"all":[` + pins + `]}},{},{},{}]}]]`)
+  tab.reload()
+  expect tab.count(css(".pin")) == shown and tab.count(css(".ring")) == 7
+}
