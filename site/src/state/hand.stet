@@ -14,6 +14,8 @@ const grip_reach = 26.0
 var pointers = gestures.Pointers.new()
 var holds_corner = false
 
+pub live is_down = @pointers.count() > 0
+
 fn centimeters_per_pixel(event: PointerEvent) -> F64 { table_top.size().x / event.width }
 
 fn table_point(event: PointerEvent) -> Point {

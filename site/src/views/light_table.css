@@ -14,7 +14,7 @@
   top: 50%;
   left: 50%;
   translate: -50% -50%;
-  width: calc(min(100cqw, 100cqh * 3200 / 2320) * var(--zoom, 1));
+  width: calc(min(100cqw, 100cqh * 3200 / 2320) * var(--zoom));
   transition: width .6s, translate .6s;
 }
 
@@ -37,8 +37,8 @@ svg { display: block; width: 100%; overflow: visible; outline: none }
 /* While a pin waits for its other half, the top sheet fades to show the one beneath. */
 .picking .top { --paper-strength: .08; --wall-strength: .2; --detail-strength: .15; --symbol-strength: .2 }
 
-/* For drilling, the view closes in on the grid, and every century's walls show equally. */
-.drilling { --zoom: 1.42; translate: -46.5% -48%; cursor: crosshair }
+/* For drilling, every century's walls show equally. */
+.drilling { translate: -46.5% -48%; cursor: crosshair }
 .drilling .sheet { mix-blend-mode: multiply; --paper-strength: .14; --wall-strength: .5; --edge-strength: .12; --detail-strength: 0; --symbol-strength: 0 }
 
 .thread { stroke: #cc2222; stroke-width: 7; stroke-linecap: round; stroke-dasharray: 18 16 }

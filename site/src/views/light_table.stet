@@ -3,6 +3,7 @@ import ../art/paths { spring, transform, xy }
 import ../rules/fit { strain_of }
 import ../rules/plan { Era }
 import ../rules/stack { table_top }
+import ../state/camera
 import ../state/game
 import ../state/hand
 import ../state/thread
@@ -10,12 +11,20 @@ import ./drawing { Drawing }
 import ./grid { DrillMarks, Grid }
 import ./markers { Markers }
 
+// For drilling, the view closes in on the grid.
+const drilling_zoom = 1.42
+
 pub view LightTable() {
   is_drilling = game.stage == :drilling
   can_move = not is_drilling and game.freedom != :fixed
 
   <div class="glass">
-    <div class="surface" class.drilling={is_drilling} class.picking={game.picked is not none}>
+    <div
+      class="surface"
+      style.--zoom={if is_drilling { drilling_zoom } else { camera.zoom }}
+      class.drilling={is_drilling}
+      class.picking={game.picked is not none}
+    >
       <svg
         id="table"
         viewBox="{xy(table_top.low)} {xy(table_top.size())}"
@@ -29,6 +38,8 @@ pub view LightTable() {
         on.pointercancel={hand.cancel(event)}
         on.keydown={hand.press_key(event)}
       >
+        // This catches the pointer wherever the glass is larger than the drawing.
+        <rect x="-9000" y="-9000" width="20000" height="20000" fill="transparent"/>
         for sheet in game.puzzle.sheets key sheet.era {
           if Int(sheet.era) > Int(game.top) { continue }
           <g
