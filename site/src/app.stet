@@ -2,6 +2,7 @@ import widgets/dialog
 import widgets/tabs
 import ./state/game
 import ./views/cutaway { Cutaway }
+import ./views/help { Help }
 import ./views/houses { HousePicker }
 import ./views/light_table { LightTable }
 import ./views/shaft_notes { ShaftNotes, SolvedNotes }
@@ -13,7 +14,7 @@ view Page() {
     <header>
       <h1>"One House, " <em>"Five Centuries"</em></h1>
       <Stages/>
-      <div class="tools"><HousePicker/></div>
+      <div class="tools"><HousePicker/><Help/></div>
     </header>
     <main>
       <tabs.Panel id="stages" class="desk">

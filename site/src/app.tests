@@ -53,3 +53,12 @@ test "light gets through just the cells that the walls of 2027 and 1908 both mis
 
   expect tab.attribute(css(".lit[data-cell=F2]"), "d") == "M1009 209H1191V391H1009Z"
 }
+
+test "the first screen says what the job is, and the instructions open and close" {
+  tab = open_tab("/")
+  expect tab.has_text(css(".brief"), "Wren Court needs an elevator.")
+  tab.click("How to play")
+  expect tab.count(css("dialog li")) == 4
+  tab.click("Close")
+  expect tab.count(css("dialog")) == 0
+}

@@ -1,6 +1,7 @@
 // What the page says about the state of play.
 import ./builder/builder { HouseNumber }
 import ./rules/fit { Fit, strain_of }
+import ./rules/handling { Freedom }
 import ./rules/plan { Era }
 import ./rules/sheet { Sheet }
 
@@ -50,6 +51,12 @@ fn first_step(era: Era) -> Text {
 table remedy(pin_count: Int) -> Str {
   ..=4 => "But a false pin drags true ones with it, so add another, or try pulling each in turn."
   else => "Things do get moved and rebuilt. Pull it, and see whether the others relax."
+}
+
+pub table handling_tip(freedom: Freedom) -> Str {
+  :loose  => "Drag the sheet to slide it, or a corner to turn it."
+  :hinged => "Drag the sheet to swing it about its pin."
+  :fixed  => "The pins now set the turn and the scale."
 }
 
 pub fn drilling_advice(unsettled: [Era]) -> Text {

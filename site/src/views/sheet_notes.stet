@@ -3,12 +3,14 @@ import ../art/lettering { surveyor_of }
 import ../rules/fit { largest_scale, smallest_scale }
 import ../rules/pose { Pose, shortest_turn }
 import ../state/game
-import ../words { advice, archive_notes }
+import ../words { advice, archive_notes, handling_tip }
+import ./help { Brief }
 import ./pin_list { PinList }
 
 pub view SheetNotes() {
   surveyor = surveyor_of(game.top)
 
+  if game.progress.sheets.all(work => work.pins.all.is_empty()) { <Brief/> }
   <hgroup class="era-{game.top.name}">
     <h2>{surveyor.title}</h2>
     <p>"{surveyor.signature}, {game.top.year}"</p>
@@ -87,5 +89,6 @@ view Dials() {
       on.input={game.move_to(Pose { ..game.top_layer.pose, scale: F64(value) / 100.0 })}
     />
     <span class="reading">"{percent}%"</span>
+    <small>{handling_tip(game.freedom)}</small>
   </div>
 }

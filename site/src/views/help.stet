@@ -1,0 +1,58 @@
+// What the job is, and how to do it.
+import icons { Icon }
+import widgets/dialog
+import ../state/saves
+import ../words { house_name }
+
+pub view Brief() {
+  <p class="brief">
+    <b>"{house_name(saves.number)} needs an elevator. "</b>
+    "Four older houses lie buried beneath it. Line up their plans to find the one cell where a "
+    "shaft misses every wall."
+  </p>
+}
+
+pub view Help() {
+  var is_open = false
+
+  <button class="icon" aria-label="How to play" on.click={@is_open = true}>
+    <Icon name={icons.circle_question_mark}/>
+  </button>
+  if @is_open {
+    <dialog.Dialog aria-label="Instructions" on.close={@is_open = false}>
+      <h2>"How to play"</h2>
+      <Brief/>
+      <Instructions/>
+      <footer><button class="primary" on.click={@is_open = false}>"Close"</button></footer>
+    </dialog.Dialog>
+  }
+}
+
+view Instructions() {
+  <ol>
+    <li>
+      <b>"Look. "</b>
+      "Every surveyor had his own scale and his own north. Drag a loose sheet to slide it, and "
+      "drag a corner to turn and scale it."
+    </li>
+    <li>
+      <b>"Pin. "</b>
+      "Choose a ringed feature and then the same thing on the sheet beneath, or drag from one to "
+      "the other. The sheet fits itself to its pins, and is settled once three or more all agree."
+    </li>
+    <li>
+      <b>"Doubt. "</b>
+      "Wells get dug again, and trees are replanted. A false pin strains the rest, and the flag "
+      "marks the largest error. Among five pins that's a good guide, but among three it can "
+      "accuse a true one. Trust the walls."
+    </li>
+    <li>
+      <b>"Drill. "</b>
+      "A cell glows if no wall on the table crosses it. With every sheet settled, just one is left."
+    </li>
+  </ol>
+  <p class="muted">
+    "With a keyboard, Tab and Enter work the rings, and Escape drops a pin that's half made. On the "
+    "table, the arrows slide a loose sheet or choose a cell, and Enter drills."
+  </p>
+}
