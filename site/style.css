@@ -14,8 +14,6 @@
 .era-georgian { --ink: #7d3189; --paper: #f3e0e6; --tint: #dba4e6 }
 .era-jacobean { --ink: #96480f; --paper: #f1dcae; --tint: #f0ad72 }
 
-body { background: radial-gradient(ellipse at 38% 50%, #2e261d, #15110d 80%) fixed }
-
 .studio { display: grid; grid-template: auto minmax(0, 1fr) / minmax(0, 1fr); gap: 1.1rem; height: 100dvh; min-height: 34rem; padding: .75rem 1.5rem 1.25rem }
 .studio > header { display: flex; gap: .6rem 2rem; align-items: center }
 .studio > main { display: grid; grid-template: minmax(0, 1fr) / minmax(0, 1fr) }
@@ -54,6 +52,18 @@ h1 em { display: block; color: var(--gold) }
   box-shadow: 1px 2px 3px #00000077;
   color: white;
   font: 700 .72rem / 1 var(--font-sans);
+}
+
+/* On a narrow screen the notebook goes under the table, and the page scrolls. */
+@media (width < 56rem) {
+  .studio { height: auto; min-height: 100dvh; gap: .8rem; padding: .6rem .6rem 2rem }
+  .studio > header { flex-wrap: wrap; justify-content: space-between; column-gap: .5rem }
+  h1 { font-size: 1.3rem }
+  [role=tablist] { order: 1; flex-basis: 100%; gap: .2rem }
+  [role=tab] { max-width: none; padding-inline: 0 }
+  .desk { grid-template: min(82vw, 88dvh) auto / minmax(0, 1fr); gap: .8rem }
+  .notebook { overflow: visible }
+  .advice { order: -1 }
 }
 
 @media (prefers-reduced-motion: reduce) {

@@ -62,3 +62,14 @@ test "the first screen says what the job is, and the instructions open and close
   tab.click("Close")
   expect tab.count(css("dialog")) == 0
 }
+
+test "on a phone, the table and the advice are both in view, and taps make a pin" {
+  tab = open_tab("/")
+  tab.resize(360, 740)
+  expect not tab.overflows_horizontally(css("html"))
+  advice = tab.bounding_box(css(".advice"))
+  expect advice.y + advice.height < 740.0 and tab.bounding_box(css(".glass")).width > 330.0
+  tab.tap("Well, 1908")
+  tab.tap("Well, 2027")
+  expect tab.texts(css(".ends")) == ["Well → Well"]
+}

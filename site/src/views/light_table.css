@@ -46,7 +46,7 @@ svg { display: block; width: 100%; overflow: visible; outline: none }
 
 .light-count {
   position: absolute;
-  inset: auto auto .6rem .6rem;
+  inset: .6rem auto auto .6rem;
   margin: 0;
   padding: .2em .8em;
   border-radius: 1em;

@@ -1,9 +1,9 @@
-.anchor { position: absolute; --ring: clamp(1.6rem, 5cqmin, 2.9rem) }
+.anchor { position: absolute; --ring-size: clamp(1.5rem, 5cqmin, 2.9rem) }
 .ring, .head { position: absolute; translate: -50% -50% }
 
 .ring {
-  width: var(--ring);
-  height: var(--ring);
+  width: var(--ring-size);
+  height: var(--ring-size);
   min-height: 0;
   min-width: 0;
   padding: 0;
@@ -28,7 +28,7 @@
   border-radius: 1em;
   background: var(--ink);
   color: white;
-  font: 600 clamp(.56rem, 1.6cqmin, .75rem) / 1.45 var(--font-sans);
+  font: 600 clamp(.52rem, 1.6cqmin, .75rem) / 1.45 var(--font-sans);
   white-space: nowrap;
   pointer-events: none;
 }
@@ -37,7 +37,7 @@
 
 .flag {
   position: absolute;
-  bottom: calc(var(--ring) / 2 + .4rem);
+  bottom: calc(var(--ring-size) / 2 + .4rem);
   left: -1px;
   display: flex;
   gap: .25em;
@@ -51,7 +51,7 @@
   pointer-events: none;
 }
 
-.flag::before { content: ""; position: absolute; top: 100%; left: 0; width: 2px; height: calc(var(--ring) / 2 - .2rem); background: inherit }
+.flag::before { content: ""; position: absolute; top: 100%; left: 0; width: 2px; height: calc(var(--ring-size) / 2 - .2rem); background: inherit }
 
 @keyframes beckon { from { opacity: 0 } }
 @keyframes push-in { from { scale: 2.4; opacity: 0 } }
