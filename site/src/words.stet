@@ -2,7 +2,7 @@
 import ./builder/builder { HouseNumber }
 import ./rules/fit { Fit, strain_of }
 import ./rules/handling { Freedom }
-import ./rules/plan { Era }
+import ./rules/plan { Era, Kind }
 import ./rules/sheet { Sheet }
 
 // The lists' sizes have no common factor, so no pair comes round again until all have been used.
@@ -51,6 +51,18 @@ fn first_step(era: Era) -> Text {
 table remedy(pin_count: Int) -> Str {
   ..=4 => "But a false pin drags true ones with it, so add another, or try pulling each in turn."
   else => "Things do get moved and rebuilt. Pull it, and see whether the others relax."
+}
+
+pub fn second_half_advice(kind: Kind, beneath: Sheet) -> Text {
+  if beneath.plan.features.any(feature => feature.kind == kind) {
+    "Now choose the same {kind.name} on the {beneath.era.year} plan."
+  } else {
+    "The {beneath.era.year} plan shows no {kind.name}, so try something else."
+  }
+}
+
+pub fn mismatch(kind: Kind, other: Kind) -> Text {
+  "No surveyor would take the {kind.name} for the {other.name}."
 }
 
 pub table handling_tip(freedom: Freedom) -> Str {

@@ -59,14 +59,21 @@ fn guesses(sheet: Sheet, beneath: Sheet) -> List<Guess> {
   found
 }
 
+fn subsets(all: [Guess]) -> List<List<Guess>> {
+  first = all.first() else return [[]]
+  without = subsets(all[1..])
+  without.map(rest => rest + [first]) + without
+}
+
 fn fit_of(chosen: [Guess]) -> Fit { Fit(chosen.map(guess => guess.link), Pose {}) }
 
-test "three like-for-like pins settle just if they're true, and four true ones expose a false one" {
+test "pins settle just if there are three and all are true, and four true ones expose a false one" {
   puzzle = build(each(1..=house_count))
   for era in old_eras {
     all = guesses(puzzle.sheet(era), puzzle.sheet(era.later()))
-    for three in fairness.triples(all) {
-      expect fit_of(three).is_settled() == three.all(guess => guess.is_true)
+    for chosen in subsets(all) {
+      is_right = chosen.size >= 3 and chosen.all(guess => guess.is_true)
+      expect fit_of(chosen).is_settled() == is_right
     }
 
     (sound, wrong) = (all.filter(guess => guess.is_true), all.filter(guess => not guess.is_true))

@@ -40,7 +40,7 @@ fn flag_finds_a_lone_false_pin(links: [Link]) -> Bool {
   })
 }
 
-pub fn triples<T: Copy>(items: [T]) -> List<List<T>> {
+fn triples<T: Copy>(items: [T]) -> List<List<T>> {
   var found = List<List<T>>()
   for c in 0..items.size {
     for b in 0..c {

@@ -1,4 +1,5 @@
 // What's on the table, and the moves that a player can make.
+import widgets/toasts
 import ../builder/builder
 import ../rules/ground { Cell }
 import ../rules/handling { freedom_with }
@@ -7,6 +8,7 @@ import ../rules/plan { Era, FeatureId, old_eras }
 import ../rules/pose { Pose }
 import ../rules/progress { Progress, SheetWork, as_dealt }
 import ../rules/stack
+import ../words { mismatch }
 import ./glide
 import ./saves
 
@@ -78,8 +80,16 @@ pub fn move_to(pose: Pose) {
 
 pub fn pick(feature: FeatureId?) { @picked = feature }
 
+// Pins join like to like. Among unlike features, three could fit by luck and settle a sheet
+// wrongly.
 pub fn pin_to(below: FeatureId) {
   above = @picked else return
+  (kind, other) = (@top_sheet.plan.features[above].kind, @sheet_beneath.plan.features[below].kind)
+  if kind != other {
+    toasts.show(mismatch(kind, other), kind: :warning)
+    return
+  }
+
   var pins = copy @work.pins
   pins.push(Pin { above, below })
   refit(pins, @top_layer.pose)

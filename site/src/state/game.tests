@@ -39,9 +39,11 @@ test "pinning a feature again moves its pin, and the keyboard can do it" {
   tab = open_tab("/")
   pin_namesakes(tab, ["Well", "Stair"])
   tab.press_in("Well, 1908", "enter")
-  tab.press("tab")
+
+  // The well is the fifth of today's features.
+  for _ in 0..5 { tab.press("tab") }
   tab.press("enter")
-  expect tab.texts(css(".ends")) == ["Stair → Stair", "Well → Chimney"]
+  expect tab.texts(css(".ends")) == ["Stair → Stair", "Well → Well"]
   expect tab.is_focused("Well, 1908")
 }
 
@@ -76,4 +78,17 @@ test "a double click pins two features that already lie together" {
   tab.point_at("Well, 1908", 10.0, 10.0)
   tab.double_click("Well, 1908")
   expect tab.texts(css(".ends")) == ["Stair → Stair", "Pillar → Pillar", "Well → Well"]
+}
+
+test "unlike features can't be pinned, and the page says why" {
+  tab = open_tab("/")
+  tab.click("Yew, 1908")
+  expect tab.is_visible("The 2027 plan shows no yew, so try something else.")
+  tab.click("Cancel")
+  tab.click("Well, 1908")
+  tab.click("Oven, 2027")
+  expect tab.is_visible("No surveyor would take the well for the oven.")
+  expect tab.is_visible("Now choose the same well on the 2027 plan.")
+  tab.click("Well, 2027")
+  expect tab.texts(css(".ends")) == ["Well → Well"]
 }

@@ -3,7 +3,7 @@ import ../art/lettering { surveyor_of }
 import ../rules/fit { largest_scale, smallest_scale }
 import ../rules/pose { Pose, shortest_turn }
 import ../state/game
-import ../words { advice, archive_notes, handling_tip }
+import ../words { advice, archive_notes, handling_tip, second_half_advice }
 import ./help { Brief }
 import ./pin_list { PinList }
 
@@ -31,8 +31,7 @@ view Advice() {
   <div class="advice">
     <p role="status">
       if game.picked is some(id) {
-        <b>"{game.top_sheet.name_of(id)}. "</b>
-        "Now choose the same thing on the {game.top.later().year} plan."
+        {second_half_advice(game.top_sheet.plan.features[id].kind, game.sheet_beneath)}
       } else {
         {advice(game.top_layer.fit, game.top)}
       }
