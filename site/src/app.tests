@@ -73,3 +73,13 @@ test "on a phone, the table and the advice are both in view, and taps make a pin
   tab.tap("Well, 2027")
   expect tab.texts(css(".ends")) == ["Well → Well"]
 }
+
+test "random play never breaks the page, and a sheet with pins always has one flag" {
+  set_time_limit(300s)
+  tab = open_tab("/?house={each(1, 17, 60)}")
+  tab.set_reduced_motion(true)
+  always(
+    () => tab.count(css(".flag")) == min(tab.count(css(".pin")), 1),
+    () => tab.run_random_steps(80),
+  )
+}

@@ -7,6 +7,7 @@ import ../rules/pose { Point, Pose, point }
 import ../rules/stack { table_top }
 import ./drilling
 import ./game
+import ./saves
 
 // A press this many pixels from a corner takes hold of the corner.
 const grip_reach = 26.0
@@ -15,6 +16,13 @@ var pointers = gestures.Pointers.new()
 var holds_corner = false
 
 pub live is_down = @pointers.count() > 0
+
+// A gesture belongs to the sheet that it began on.
+task let_go {
+  restart on saves.number, game.stage
+
+  @pointers = gestures.Pointers.new()
+}
 
 fn centimeters_per_pixel(event: PointerEvent) -> F64 { table_top.size().x / event.width }
 

@@ -52,3 +52,15 @@ test "a sheet swings about its one pin, and two pins hold it fast" {
   drag(tab, point(203.0, 400.0), point(1203.0, -400.0))
   expect placing(tab) == held and tab.is_disabled("Turn") and tab.is_disabled("Scale")
 }
+
+test "a drag doesn't carry over to another sheet that's taken up in the middle of it" {
+  tab = open_tab("/")
+  tab.point_at(light_table, 0.0, 0.0)
+  tab.pointer_down()
+  tab.point_at(light_table, -200.0, 0.0)
+  tab.press_in(css("[role=tab][aria-selected=true]"), "right")
+  tab.point_at(light_table, -400.0, 0.0)
+  tab.pointer_up()
+  expect tab.texts(css("h2")) == ["The Principal Floor"]
+  expect placing(tab) == "translate(1560.0 700.0) rotate(0.00) scale(1.0000)"
+}

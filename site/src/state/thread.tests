@@ -1,4 +1,4 @@
-import test_tabs { BrowserTab, css, open_tab }
+import test_tabs { BrowserTab, css, open_tab, wait }
 import ../playing { light_table, pin_namesakes }
 
 with test_tabs
@@ -36,4 +36,16 @@ test "Escape drops a thread, and the rings work afterward" {
   tab.pointer_up()
   pin_namesakes(tab, ["Stair"])
   expect tab.texts(css(".ends")) == ["Stair → Stair"]
+}
+
+test "a thread whose ring goes away under the finger doesn't haunt the next pin" {
+  tab = open_tab("/")
+  tab.finger_down("Well, 1908", 10.0, 10.0)
+  tab.finger_move(light_table, 1400.0, 1432.0)
+  tab.press_in(css("[role=tab][aria-selected=true]"), "left")
+  tab.finger_up()
+  tab.click(css("#tab-1908"))
+  wait(1s)
+  tab.click("Well, 1908")
+  expect tab.count(css(".thread, .pin")) == 0 and tab.count(css(".target")) == 7
 }
