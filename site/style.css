@@ -29,6 +29,7 @@
 .advice :is(button, a) { font-family: var(--font-sans); font-size: .9rem }
 
 h1 { margin: 0; font-size: 1.6rem; font-weight: 500; line-height: 1; white-space: nowrap }
+dialog h2 { font: 500 1.5rem var(--font-heading) }
 h1 em { display: block; color: var(--gold) }
 
 [role=tablist] { flex: 1; gap: .4rem; margin: 0; border: 0; box-shadow: none; overflow: visible }

@@ -41,6 +41,7 @@ test "a lucky guess ends with the true house, and an honest count of holes and h
   expect tab.is_visible("You found it after 2 wrong holes, with 1 hint.")
   expect tab.texts(css(".step .left")) == ["32", "15", "10", "4", "1"]
   expect tab.texts(css(".story text")) == ["1611", "1724", "1816", "1908", "2027"]
-  expect tab.attribute(css(".era-today .base"), "d")
-    == "M-92.0 46.0L92.0 66.0L0.0 112.0L-184.0 92.0Z"
+  expect tab.attribute(css(".era-today .hole"), "d") == "M14 214H186V386H14Z"
+  expect tab.attribute(css(".car .lid"), "d")
+    == "M-78.2 -114.1L50.6 -100.1L-13.8 -67.9L-142.6 -81.9Z"
 }

@@ -8,7 +8,7 @@
 text { fill: var(--tint); font: 600 96px var(--font-heading); text-anchor: end }
 
 .shaft { fill: #ffc53d55; stroke: #e09a00; stroke-width: 5; stroke-linejoin: round; animation: appear .8s 1.2s backwards }
-.shaft .base { fill: #2a1e08 }
+.hole { fill: #2a1e08 }
 .shaft .doors { stroke: none }
 
 .car { fill: #ffc53d; stroke: #6b4700; stroke-width: 5; stroke-linejoin: round; animation: appear .8s 1.4s backwards, ride 14s 2s ease-in-out infinite }

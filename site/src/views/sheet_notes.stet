@@ -16,6 +16,7 @@ pub view SheetNotes() {
     <p>"{surveyor.signature}, {game.top.year}"</p>
   </hgroup>
   <Advice/>
+  if game.work.has_read_archive { <Archive/> }
   <PinList/>
   <Dials/>
   <div class="row">
@@ -24,7 +25,6 @@ pub view SheetNotes() {
     </button>
     <button class="small" on.click={game.start_sheet_again()}>"Start this sheet again"</button>
   </div>
-  if game.work.has_read_archive { <Archive/> }
 }
 
 view Advice() {
