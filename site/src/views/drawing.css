@@ -1,5 +1,7 @@
 /* Whatever holds a drawing sets its inks, and how strongly each part of it shows. */
-.paper, .lettering, .symbols, .walls, .swings, .slits { transition: opacity .35s, fill-opacity .35s }
+.paper, .lettering, .symbols, .walls, .swings, .slits {
+  transition: opacity .35s, fill-opacity .35s;
+}
 
 .paper {
   fill: var(--paper);

@@ -35,11 +35,24 @@ svg { display: block; width: 100%; overflow: visible; outline: none }
 .top { --paper-strength: .42 }
 
 /* While a pin waits for its other half, the top sheet fades to show the one beneath. */
-.picking .top { --paper-strength: .08; --wall-strength: .2; --detail-strength: .15; --symbol-strength: .2 }
+.picking .top {
+  --paper-strength: .08;
+  --wall-strength: .2;
+  --detail-strength: .15;
+  --symbol-strength: .2;
+}
 
 /* For drilling, every century's walls show equally. */
 .drilling { translate: -46.5% -48%; cursor: crosshair }
-.drilling .sheet { mix-blend-mode: multiply; --paper-strength: .14; --wall-strength: .5; --edge-strength: .12; --detail-strength: 0; --symbol-strength: 0 }
+
+.drilling .sheet {
+  mix-blend-mode: multiply;
+  --paper-strength: .14;
+  --wall-strength: .5;
+  --edge-strength: .12;
+  --detail-strength: 0;
+  --symbol-strength: 0;
+}
 
 .thread { stroke: #cc2222; stroke-width: 7; stroke-linecap: round; stroke-dasharray: 18 16 }
 .spring { fill: none; stroke: var(--strain); stroke-width: 8; stroke-linejoin: round }

@@ -16,7 +16,11 @@
   transition: box-shadow .15s;
 }
 
-.ring:is(:hover, :focus-visible, [aria-pressed=true]) { box-shadow: 0 0 0 3px white, 0 0 0 6px var(--ink); outline: none }
+.ring:is(:hover, :focus-visible, [aria-pressed=true]) {
+  box-shadow: 0 0 0 3px white, 0 0 0 6px var(--ink);
+  outline: none;
+}
+
 .target { border-style: dashed; background: #ffffff44; animation: beckon .3s }
 
 .ring span {
@@ -51,7 +55,15 @@
   pointer-events: none;
 }
 
-.flag::before { content: ""; position: absolute; top: 100%; left: 0; width: 2px; height: calc(var(--ring-size) / 2 - .2rem); background: inherit }
+.flag::before {
+  content: "";
+  position: absolute;
+  top: 100%;
+  left: 0;
+  width: 2px;
+  height: calc(var(--ring-size) / 2 - .2rem);
+  background: inherit;
+}
 
 @keyframes beckon { from { opacity: 0 } }
 @keyframes push-in { from { scale: 2.4; opacity: 0 } }
