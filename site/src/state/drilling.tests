@@ -28,6 +28,7 @@ test "drilling early is warned of, and each wrong hole is listed once with the w
   expect tab.texts(css(".strike"))
     == ["At A1 the drill struck a wall of 1908.", "At F2 the drill struck a wall of 1611."]
   expect tab.attribute(css(".hole + .hole"), "transform") == "translate(1100 300)"
+  expect tab.attribute(css(".chosen"), "d") == "M1000 200H1200V400H1000Z"
   expect tab.is_disabled("Drill at F2") and placing(tab) == before
   expect tab.texts(css("#tab-shaft small")) == ["Not sunk"]
 }
@@ -41,6 +42,8 @@ test "a lucky guess ends with the true house, and an honest count of holes and h
   expect tab.is_visible("You found it after 2 wrong holes, with 1 hint.")
   expect tab.texts(css(".step .left")) == ["32", "15", "10", "4", "1"]
   expect tab.texts(css(".story text")) == ["1611", "1724", "1816", "1908", "2027"]
+  oldest_walls = tab.attribute(css(".era-jacobean .coping"), "d") else ""
+  expect oldest_walls.starts_with("M291 55H1131V105H291Z")
   expect tab.attribute(css(".era-today .hole"), "d") == "M14 214H186V386H14Z"
   expect tab.attribute(css(".car .lid"), "d")
     == "M-78.2 -114.1L50.6 -100.1L-13.8 -67.9L-142.6 -81.9Z"

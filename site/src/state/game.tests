@@ -92,3 +92,17 @@ test "unlike features can't be pinned, and the page says why" {
   tab.click("Well, 2027")
   expect tab.texts(css(".ends")) == ["Well → Well"]
 }
+
+test "a ring sits on its symbol, and a pin's head on the symbol beneath" {
+  tab = open_tab("/")
+  tab.set_reduced_motion(true)
+  pin_namesakes(tab, ["Stair", "Pillar", "Sundial", "Well", "Dovecote"])
+  pairs = [
+    ("Sundial, 1908", css(".top .symbols > :nth-child(6)")),
+    (css(".anchor:has(.flag) .head"), css(".beneath .symbols > :nth-child(7)")),
+  ]
+
+  for (marker, symbol) in pairs {
+    expect tab.bounding_box(marker).overlaps(tab.bounding_box(symbol))
+  }
+}
