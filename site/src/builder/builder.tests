@@ -1,7 +1,9 @@
+import codec
+import sha256
 import ../rules/fit { Fit, Link }
 import ../rules/ground { Rect }
 import ../rules/plan { old_eras }
-import ../rules/pose { Pose, shortest_turn }
+import ../rules/pose { Point, Pose, shortest_turn }
 import ../rules/sheet { Sheet }
 
 // This finds the clear cells a different way from the rules, by painting each wall onto the grid.
@@ -83,3 +85,40 @@ test "pins settle just if there are three and all are true, and four true ones e
     }
   }
 }
+
+// Saved work names a house by its number, a feature by its place in a list, and a hole by its cell.
+// So if a fingerprint changes, don't just record the new one. Either undo the change, or give
+// `houses` in state/saves.stet a new storage key as well.
+const fingerprints: [u8] = embed "fingerprints.txt"
+
+test "every house is still the one that players' saved work refers to" {
+  recorded = fingerprints.utf8_lossy()
+  expect recorded.lines().size == house_count
+  number = each(1..=house_count)
+  expect "{number} {fingerprint(number)}" == recorded.lines()[number - 1]
+}
+
+fn fingerprint(number: HouseNumber) -> Text {
+  puzzle = build(number)
+  whole = "{puzzle.house.shaft}\n" + puzzle.sheets.map(sheet_text).join("\n")
+  codec.hex(sha256.sha256(whole)[..8])
+}
+
+fn sheet_text(sheet: Sheet) -> Text {
+  parts = [
+    sheet.plan.rooms.map(rect_text).join(" "),
+    sheet.plan.walls.map(rect_text).join(" "),
+    sheet.plan.features.map(it => "{it.kind.name},{it.spot.x},{it.spot.y}").join(" "),
+    sheet.marks.map(point_text).join(" "),
+    point_text(sheet.survey.shift),
+    sheet.survey.degrees.to_fixed(2),
+    sheet.survey.scale.to_fixed(4),
+  ]
+
+  parts.join(";")
+}
+
+fn rect_text(rect: Rect) -> Text { "{rect.left},{rect.top},{rect.right},{rect.bottom}" }
+
+// It's to the millimeter, so that a sine's last digit doesn't count as a change.
+fn point_text(at: Point) -> Text { "{at.x.to_fixed(1)},{at.y.to_fixed(1)}" }

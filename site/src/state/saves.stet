@@ -6,6 +6,7 @@ import ../rules/ground { Cell }
 import ../rules/plan { Era }
 import ../rules/progress { Progress, SheetWork }
 
+// This key goes with the houses that builder/fingerprints.txt records.
 live houses = storage.slot("houses", Map<Int, Progress>())
 live last_opened = storage.slot("last-opened", 1)
 

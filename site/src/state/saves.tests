@@ -81,3 +81,15 @@ test "saved pins are used only if they name real features, once each" {
   tab.reload()
   expect tab.count(css(".pin")) == shown and tab.count(css(".ring")) == 7
 }
+
+// The first version of the page saved this, at house 52.
+const first_save: [u8] = embed "first_save.json"
+
+test "work that the first version saved still opens as it was left" {
+  tab = open_tab("/?house=52")
+  tab.store(:local, "houses", first_save.utf8_lossy())
+  tab.reload()
+  expect tab.texts(css(".stage small")) == ["Settled", "Settled", "Settled", "Settled", "Not sunk"]
+  expect tab.texts(css(".step .left")) == ["29", "15", "10", "4", "1"]
+  expect tab.texts(css(".strike")) == ["At A1 the drill struck a wall of 1724."]
+}
