@@ -1,6 +1,9 @@
-// The answers to a puzzle, for tests that play it.
+// Right and wrong answers to a puzzle, for tests that play it.
+import random { Rng }
 import ./rules/pins { Pin }
-import ./rules/plan { Era }
+import ./rules/plan { Era, old_eras }
+import ./rules/pose { Pose, point }
+import ./rules/progress { Progress }
 import ./rules/sheet { Puzzle }
 
 pub fn true_pins(puzzle: Puzzle, era: Era) -> List<Pin> {
@@ -11,4 +14,33 @@ pub fn true_pins(puzzle: Puzzle, era: Era) -> List<Pin> {
   }
 
   pins
+}
+
+// These are all the pins that the page allows, true or false.
+pub fn possible_pins(puzzle: Puzzle, era: Era) -> List<Pin> {
+  var pins = List<Pin>()
+  for above, feature in puzzle.house.plan(era).features {
+    for below, other in puzzle.house.plan(era.later()).features {
+      if feature.kind == other.kind { pins.push(Pin { above, below }) }
+    }
+  }
+
+  pins
+}
+
+// Each sheet is left anywhere that a hand could leave it, and then given a few pins at random.
+pub fn careless_work(edit rng: Rng, puzzle: Puzzle) -> Progress {
+  var progress = Progress {}
+  for era in old_eras {
+    progress.on(era).resting = Pose {
+      shift: point(F64(rng.between(-600, 2600)), F64(rng.between(-520, 1800))),
+      degrees: F64(rng.between(-180, 179)),
+      scale: [0.5, 1.0, 1.5, 2.5][rng.below(4)],
+    }
+
+    count = rng.between(0, 4)
+    for pin in rng.sample(possible_pins(puzzle, era), count) { progress.on(era).pins.push(pin) }
+  }
+
+  progress
 }

@@ -58,3 +58,4 @@ pub fn Bounds.touches(self, other: Bounds) -> Bool {
 }
 
 pub fn Bounds.size(self) -> Point { @high - @low }
+pub fn Bounds.middle(self) -> Point { (@low + @high) / 2.0 }

@@ -1,32 +1,31 @@
-// The view draws back when it has to, so that the top sheet's rings stay within reach.
-import ../rules/pose { Point }
+// The view slides and zooms when it has to, so that whatever can be chosen stays within reach.
+import ../rules/frame { Frame, Ring, whole_table }
 import ../rules/stack { table_top }
 import ./game
 import ./hand
+import ./thread
 
-const furthest_back = 0.5
-const ring_margin = 110.0
+live above = game.top_sheet.marks.map(mark => Ring.at(game.top_layer.pose.apply(mark)))
+live below = game.marks_below.map(Ring.at)
 
-live wanted =
-  zoom_to_show(game.top_sheet.marks.map(mark => game.top_layer.pose.apply(mark)) + game.marks_below)
+live wanted = if game.picked is none {
+  Frame.around(@above, @below)
+} else {
+  Frame.around(@below, @above)
+}
 
-pub var zoom = 1.0
+// This is the part of the table that's in view.
+pub var seen = table_top
+
+pub live zoom = table_top.size().x / @seen.size().x
+
+// This is how far the view's middle is from the table's, in widths of the table.
+pub live pan = (@seen.middle() - table_top.middle()) / table_top.size().x
 
 // It waits for the hand to let go, or the table would shift under the pointer.
 task follow {
-  run while not hand.is_down
+  run while not hand.is_down and thread.free_end is none
   restart on @wanted
 
-  @zoom = @wanted
-}
-
-fn zoom_to_show(points: [Point]) -> F64 {
-  half = table_top.size() / 2.0
-  var reach = 1.0
-  for at in points {
-    offset = (at - table_top.low - half).abs() + ring_margin
-    reach = max(reach, (offset / half).max_abs_component())
-  }
-
-  max(1.0 / reach, furthest_back)
+  @seen = @wanted.bounds()
 }

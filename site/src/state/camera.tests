@@ -1,5 +1,11 @@
-import test_tabs { css, open_tab, wait }
+import json
+import random
+import test_tabs { BoundingBox, BrowserTab, css, open_tab, wait }
+import ../answers { careless_work }
+import ../builder/builder { build }
 import ../playing { pin_namesakes }
+import ../rules/plan { old_eras }
+import ../rules/pose { Point, point }
 
 with test_tabs
 
@@ -13,4 +19,110 @@ test "rings that swing past the edge of the table are brought back into view" {
   rings = tab.bounding_boxes(css(".ring"))
   expect rings.size == 7 and rings.all(ring => ring.x + ring.width < glass.x + glass.width)
   pin_namesakes(tab, ["Pillar"])
+}
+
+fn middle(box: BoundingBox) -> Point { point(box.x + box.width / 2.0, box.y + box.height / 2.0) }
+
+// Counts the rings that are wholly on the glass, with no other ring over their middles.
+fn count_in_reach(tab: BrowserTab, selector: Str) -> Int {
+  glass = tab.bounding_box(css(".glass"))
+  rings = tab.bounding_boxes(css(selector))
+  rings.count(ring => {
+    over_it = rings.count(other => (middle(other) - middle(ring)).length() <= other.width / 2.0)
+    over_it == 1
+      and glass.x <= ring.x <= glass.x + glass.width - ring.width
+      and glass.y <= ring.y <= glass.y + glass.height - ring.height
+  })
+}
+
+fn click_each(tab: BrowserTab, labels: [Str]) {
+  for label in labels { tab.click(label) }
+  wait(1s)
+}
+
+// These two false pins throw the 1816 plan of house 52 far off the bottom of the table.
+fn open_thrown_sheet() -> BrowserTab {
+  tab = open_tab("/?house=52")
+  tab.set_reduced_motion(true)
+  pin_namesakes(tab, ["Stair", "Trapdoor", "Well", "Oak"])
+  tab.click(css("#tab-1816"))
+  click_each(tab, ["Yew, 1816", "Yew, 1908", "Pond a, 1816", "Pond, 1908"])
+  tab
+}
+
+test "a sheet that two false pins throw off the table can still take a third" {
+  set_time_limit(120s)
+  tab = open_thrown_sheet()
+  tab.resize(each(1280, 320), 800)
+  expect tab.has_text(css(".advice"), "Pin a third") and count_in_reach(tab, ".ring") == 7
+  tab.click("Chimney, 1816")
+  expect count_in_reach(tab, ".target") == 7
+  click_each(tab, ["Cancel", "Stair, 1816", "Stair, 1908"])
+  expect tab.texts(css(".ends")) == ["Yew → Yew", "Pond a → Pond", "Stair → Stair"]
+}
+
+test "with the view drawn back, a thread that's let go just inside a target is tied to it" {
+  set_time_limit(120s)
+  tab = open_thrown_sheet()
+  tab.resize(320, 800)
+  tab.hover("Stair, 1816")
+  tab.pointer_down()
+  tab.point_at(css(".glass"), 20.0, 20.0)
+  tab.point_at("Stair, 1908", 2.0, 12.0)
+  tab.pointer_up()
+  expect tab.texts(css(".ends")).last() == "Stair → Stair"
+}
+
+// A tiny 1816 plan lies on a huge one of 1908, so no one view suits them both.
+fn open_ill_matched_sheets() -> BrowserTab {
+  tab = open_tab("/")
+  tab.set_reduced_motion(true)
+  tab.type("Scale", "250")
+  tab.click(css("#tab-1816"))
+  tab.type("Scale", "50")
+  wait(1s)
+  tab
+}
+
+test "the view holds still while a thread is dragged, and then goes to the targets" {
+  tab = open_ill_matched_sheets()
+  before = tab.bounding_box(css("#table"))
+  tab.hover("Well, 1816")
+  tab.pointer_down()
+  tab.point_at(css(".glass"), 5.0, 5.0)
+  expect tab.bounding_box(css("#table")) == before and count_in_reach(tab, ".target") < 7
+  tab.pointer_up()
+  expect count_in_reach(tab, ".target") == 7
+}
+
+test "a thread whose sheet is put away doesn't go on holding the view" {
+  tab = open_ill_matched_sheets()
+  tab.finger_down("Well, 1816", 10.0, 10.0)
+  tab.finger_move(css(".glass"), 5.0, 5.0)
+  tab.press_in(css("[role=tab][aria-selected=true]"), each("end", "right"))
+  tab.finger_up()
+  tab.click(css("#tab-1816"))
+  tab.press_in("Well, 1816", "enter")
+  expect count_in_reach(tab, ".target") == 7 and tab.count(css(".thread")) == 0
+}
+
+test "after careless play, every ring and target is in reach on a wide screen and a phone" {
+  set_time_limit(300s)
+  number = each(3, 17, 30, 52, 60)
+  puzzle = build(number)
+  var rng = random.new(number)
+  tab = open_tab("/?house={number}")
+  tab.set_reduced_motion(true)
+  for (width, height) in [(1280, 800), (320, 640), (740, 360)] {
+    work = careless_work(edit rng, puzzle)
+    tab.store(:local, "houses", "[[{number},{json.encode(work)}]]")
+    tab.resize(width, height)
+    for era in old_eras {
+      tab.click(css("#tab-{era.year}"))
+      expect tab.count(css(".pin")) == work.on(era).pins.all.size
+      expect count_in_reach(tab, ".ring") == 7
+      tab.click(css("#ring-{rng.below(7)}"))
+      expect count_in_reach(tab, ".target") == 7
+    }
+  }
 }

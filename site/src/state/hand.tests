@@ -35,7 +35,7 @@ test "two fingers scale the sheet, and a touch that's canceled lets go of it" {
   tab.finger_down(light_table, 400.0, -400.0, finger: 2)
   tab.finger_move(light_table, 600.0, -400.0, finger: 2)
   tab.cancel_touch()
-  drag(tab, point(0.0, 0.0), point(-400.0, 200.0))
+  drag(tab, point(400.0, 0.0), point(0.0, 200.0))
   expect tab.texts(css(".reading")) == ["0°", "150%"]
 }
 

@@ -4,9 +4,12 @@ import extra/gestures
 import ../rules/plan { FeatureId }
 import ../rules/pose { Point, point }
 import ../rules/stack { table_top }
+import ./camera
 import ./game
+import ./saves
 
-// A thread that's let go within this many centimeters of a feature is tied to it.
+// A thread that's let go within this many centimeters of a feature is tied to it. That's with the
+// whole table in view, and it's the same distance on the screen at any zoom.
 const reach = 130.0
 
 var pointers = gestures.Pointers.new()
@@ -14,6 +17,14 @@ var was_dragged = false
 
 // This is where the thread's free end is, while it's being dragged.
 pub var free_end: Point? = none
+
+// A thread belongs to the sheet that it began on.
+task let_go {
+  restart on saves.number, game.stage
+
+  @pointers = gestures.Pointers.new()
+  @free_end = none
+}
 
 pub fn press(event: PointerEvent) {
   if event.button != 0 { return }
@@ -36,7 +47,7 @@ pub fn lift(event: PointerEvent) {
   end = @free_end.take() else return
   gaps = game.marks_below.map(mark => (mark - end).length())
   nearest = gaps.find_where(gap => gaps.all(other => gap <= other)) else return
-  if gaps[nearest] <= reach { game.pin_to(nearest) }
+  if gaps[nearest] * camera.zoom <= reach { game.pin_to(nearest) }
 }
 
 pub fn cancel(event: PointerEvent) {

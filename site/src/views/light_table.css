@@ -8,13 +8,14 @@
   user-select: none;
 }
 
-/* This has the shape of `table_top`, and is as large as the glass allows. */
+/* This has the shape of `table_top`, and at a zoom of 1 is as large as the glass allows. */
 .surface {
   position: absolute;
   top: 50%;
   left: 50%;
-  translate: -50% -50%;
-  width: calc(min(100cqw, 100cqh * 3200 / 2320) * var(--zoom));
+  --width: calc(min(100cqw, 100cqh * 3200 / 2320) * var(--zoom));
+  width: var(--width);
+  translate: calc(-50% - var(--width) * var(--pan-x)) calc(-50% - var(--width) * var(--pan-y));
   transition: width .6s, translate .6s;
 }
 

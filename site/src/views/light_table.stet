@@ -22,6 +22,8 @@ pub view LightTable() {
     <div
       class="surface"
       style.--zoom={if is_drilling { drilling_zoom } else { camera.zoom }}
+      style.--pan-x={camera.pan.x}
+      style.--pan-y={camera.pan.y}
       class.drilling={is_drilling}
       class.picking={game.picked is not none}
     >
@@ -38,8 +40,7 @@ pub view LightTable() {
         on.pointercancel={hand.cancel(event)}
         on.keydown={hand.press_key(event)}
       >
-        // This catches the pointer wherever the glass is larger than the drawing.
-        <rect x="-9000" y="-9000" width="20000" height="20000" fill="transparent"/>
+        <Backdrop/>
         for sheet in game.puzzle.sheets key sheet.era {
           if Int(sheet.era) > Int(game.top) { continue }
           <g
@@ -60,6 +61,15 @@ pub view LightTable() {
     </div>
     <p class="light-count">"Light gets through {game.lit.size.with_noun("cell", "cells")}"</p>
   </div>
+}
+
+// This catches the pointer wherever the glass is larger than the drawing.
+view Backdrop() {
+  seen = if game.stage == :drilling { table_top } else { camera.seen }
+  side = seen.size().x * 6.0
+  corner = seen.middle() - side / 2.0
+
+  <rect x={corner.x} y={corner.y} width={side} height={side} fill="transparent"/>
 }
 
 // Each pin's two features are joined by a spring, which is as long as the pin's error.
