@@ -23,7 +23,8 @@ pub fn build(number: HouseNumber) -> Puzzle {
     bare = rooms.lay_out(edit rng)
     plans = furnish(edit rng, bare) else continue
     house = House.check(plans) else continue
-    return Puzzle { sheets: surveys.survey_all(edit rng, house.plans), house }
+    sheets = surveys.survey_all(edit rng, house.plans)
+    return Puzzle(house, sheets)
   }
 }
 

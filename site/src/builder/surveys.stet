@@ -1,6 +1,6 @@
 // Puts each plan on paper. No two surveyors share a scale or a north.
 import random { Rng }
-import ../rules/plan { Era, Plan }
+import ../rules/plan { Era, Plan, era_count }
 import ../rules/pose { Bounds, Point, Pose, point, shortest_turn }
 import ../rules/sheet { Sheet }
 
@@ -11,6 +11,9 @@ const margin = 130.0
 const title_height = 150.0
 
 pub fn survey_all(edit rng: Rng, plans: [Plan]) -> List<Sheet> {
+  claim result.size == era_count
+  claim every i, sheet in result { Int(sheet.era) == i and sheet.plan == plans[i] }
+
   scales = [1.0] + rng.sample([0.6, 0.65, 0.7, 0.76], 4)
 
   // The first old sheet is only tilted, which lets a new player see that it's the same house.
@@ -27,6 +30,8 @@ pub fn survey_all(edit rng: Rng, plans: [Plan]) -> List<Sheet> {
 
 // Cuts the paper to fit the drawing, with a strip for the title along the bottom.
 fn draw(edit rng: Rng, era: Era, plan: Plan, turned: Pose) -> Sheet {
+  claim result.era == era and result.plan == plan
+
   spots = plan.rooms.flat_map(room => room.corners()) + plan.features.map(feature => feature.spot)
   Bounds { low, high } = Bounds.around(spots.map(spot => turned.apply(spot.point())))
   size = high - low + point(2.0 * margin, 2.0 * margin + title_height)

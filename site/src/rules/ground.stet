@@ -19,6 +19,9 @@ pub fn Rect.has(self, spot: Spot) -> Bool {
   @left <= spot.x <= @right and @top <= spot.y <= @bottom
 }
 
+// One that's inside out has no points at all, though it may seem to touch another.
+pub fn Rect.is_inside_out(self) -> Bool { @right < @left or @bottom < @top }
+
 pub fn Rect.touches(self, other: Rect) -> Bool {
   @left <= other.right and other.left <= @right and @top <= other.bottom and other.top <= @bottom
 }
@@ -87,5 +90,11 @@ expect square(12) == Rect { left: 600, top: 200, right: 800, bottom: 400 }
 
 expect [point(799.0, 200.0), point(-1.0, 0.0), point(0.0, 1200.0)].map(cell_under)
   == [12, none, none]
+
+test "a click anywhere in a cell's square chooses that cell" {
+  cell = each(0..cell_count)
+  for corner in square(cell).grown(-1).corners() { expect cell_under(corner.point()) == cell }
+  for side in square(cell).grown(1).sides() { expect cell_under(side.middle().point()) != cell }
+}
 
 expect [neighbor(12, 1, -1), neighbor(8, 1, 0), neighbor(45, 0, 1)] == [4, 8, 45]

@@ -1,9 +1,14 @@
 // A house that keeps the puzzle's promises. Anything may propose one, and `House.check` decides.
 import ./ground { Cell, Spot, cell_count, square }
-import ./plan { Era, Plan, era_count }
+import ./plan { Era, Plan, era_count, feature_count }
 
 pub type House { pub readonly plans: List<Plan>, pub readonly shaft: Cell }
   claim @plans.size == era_count
+  // Any pin names real features, and any wall covers some ground.
+  claim every plan in @plans { plan.features.size == feature_count }
+  claim every plan in @plans {
+    every wall in plan.walls { not wall.is_inside_out() }
+  }
   // Each old plan shares at least three different features with the next.
   claim every plan in @plans { plan.has_distinct_features() }
   claim every i in 1..@plans.size { @plans[i].shared_with(@plans[i - 1]) >= 3 }
@@ -12,6 +17,8 @@ pub type House { pub readonly plans: List<Plan>, pub readonly shaft: Cell }
 
 pub fn House.check(take plans: List<Plan>) -> House? {
   if plans.size != era_count or not plans.all(plan => plan.has_distinct_features()) { return none }
+  if plans.any(plan => plan.features.size != feature_count) { return none }
+  if plans.any(plan => plan.walls.any(wall => wall.is_inside_out())) { return none }
   for i in 1..plans.size {
     if plans[i].shared_with(plans[i - 1]) < 3 { return none }
   }
@@ -40,6 +47,13 @@ pub fn only_clear_cell(plans: [Plan]) -> Cell? {
 
 pub fn House.plan(self, era: Era) -> read Plan { @plans[Int(era)] }
 
+// This goes by points, and so doesn't rely on `Plan.blocks` or `Rect.touches`.
+spec fn has_wall_in(plan: Plan, cell: Cell) -> Bool {
+  any wall in plan.walls {
+    any spot: Spot { wall.has(spot) and square(cell).has(spot) }
+  }
+}
+
 // The newest era whose wall a drill would strike in this cell, or none if it goes right through.
 pub fn House.drill(self, cell: Cell) -> Era? {
   claim (result is none) == (cell == @shaft)
@@ -53,5 +67,26 @@ pub fn House.drill(self, cell: Cell) -> Era? {
     }
   }
 
-  Era.all[try @plans.find_where(plan => plan.blocks(cell))]
+  // A wall of the year that's named really lies in the cell, and no newer wall does.
+  claim if result is some(era) {
+    has_wall_in(@plan(era), cell) and every other: Era {
+      if other.year > era.year { not has_wall_in(@plan(other), cell) }
+    }
+  }
+
+  age = try @plans.find_where(plan => plan.blocks(cell))
+  proof blocking_wall_lies_in_cell(@plans[age], cell)
+  Era.all[age]
+}
+
+proof fn blocking_wall_lies_in_cell(plan: Plan, cell: Cell) {
+  require plan.blocks(cell) and every wall in plan.walls { not wall.is_inside_out() }
+
+  claim has_wall_in(plan, cell)
+
+  if plan.walls.first_where(it => it.touches(square(cell))) is some(wall) {
+    // They both have the top left corner of their overlap.
+    corner = Spot { x: max(wall.left, square(cell).left), y: max(wall.top, square(cell).top) }
+    prove wall.has(corner) and square(cell).has(corner)
+  }
 }

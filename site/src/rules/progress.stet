@@ -23,9 +23,31 @@ pub Progress is Json
 
 pub fn Progress.on(self, era: Era) -> edit SheetWork { @sheets[Int(era)] }
 
+pub fn Progress.drill(edit self, house: House, cell: Cell) {
+  // Only a hole in the shaft's cell solves a house.
+  claim @is_solved == (old @is_solved or cell == house.shaft)
+  claim every other: Cell {
+    @drilled.has(other) == (other == cell or (old @drilled).has(other))
+  }
+
+  claim identical(@sheets, old @sheets)
+
+  @drilled.add(cell)
+  if house.drill(cell) is none { @is_solved = true }
+}
+
 pub data Strike { key cell: Cell, era: Era }
 
 pub fn Progress.strikes(self, house: House) -> List<Strike> {
+  // Every wrong hole is listed, and each with the year that the drill gave.
+  claim every cell in @drilled {
+    cell == house.shaft or any strike in result { strike.cell == cell }
+  }
+
+  claim every strike in result {
+    @drilled.has(strike.cell) and house.drill(strike.cell) == strike.era
+  }
+
   var found = List<Strike>()
   for cell in @drilled {
     if house.drill(cell) is some(era) { found.push(Strike { cell, era }) }

@@ -1,6 +1,6 @@
 // A plan as its surveyor put it on paper, at his own scale and with his own north.
 import ./house { House }
-import ./plan { Era, FeatureId, Plan }
+import ./plan { Era, FeatureId, Plan, era_count }
 import ./pose { Point, Pose, point }
 
 pub data Sheet {
@@ -27,6 +27,20 @@ pub fn Sheet.name_of(self, id: FeatureId) -> Text {
   "{kind.title} {"abcdefg"[earlier..earlier + 1]}"
 }
 
-pub data Puzzle { house: House, sheets: List<Sheet> }
+pub type Puzzle { pub readonly house: House, pub readonly sheets: List<Sheet> }
+  // Each year's sheet shows that year's plan, so the walls that are drawn are those that are
+  // struck.
+  claim are_drawn_from(@sheets, @house)
+
+spec fn are_drawn_from(sheets: [Sheet], house: House) -> Bool {
+  sheets.size == era_count
+    and every i, sheet in sheets { Int(sheet.era) == i and sheet.plan == house.plans[i] }
+}
+
+pub fn Puzzle.new(take house: House, take sheets: List<Sheet>) -> Puzzle {
+  proved require are_drawn_from(sheets, house)
+
+  Puzzle { house, sheets }
+}
 
 pub fn Puzzle.sheet(self, era: Era) -> read Sheet { @sheets[Int(era)] }

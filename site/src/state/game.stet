@@ -70,7 +70,7 @@ pub fn start_house_again() {
   go_to(stages[0])
 }
 
-pub fn drill(cell: Cell) { saves.save_hole(cell, @puzzle.house.drill(cell) is none) }
+pub fn drill(cell: Cell) { saves.save_hole(@puzzle.house, cell) }
 
 pub fn move_to(pose: Pose) {
   if @freedom == :fixed { return }

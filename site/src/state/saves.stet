@@ -3,6 +3,7 @@ import router
 import storage
 import ../builder/builder { HouseNumber }
 import ../rules/ground { Cell }
+import ../rules/house { House }
 import ../rules/plan { Era }
 import ../rules/progress { Progress, SheetWork }
 
@@ -31,13 +32,9 @@ pub fn save_work(era: Era, work: SheetWork) {
   @houses.change(all => all.get_or_insert(house, Progress {}).on(era) = copy work)
 }
 
-pub fn save_hole(cell: Cell, is_shaft: Bool) {
+pub fn save_hole(built: House, cell: Cell) {
   house = @number
-  @houses.change(all => {
-    edit saved = all.get_or_insert(house, Progress {})
-    saved.drilled.add(cell)
-    if is_shaft { saved.is_solved = true }
-  })
+  @houses.change(all => all.get_or_insert(house, Progress {}).drill(built, cell))
 }
 
 pub fn erase(house: HouseNumber) {
