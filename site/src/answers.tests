@@ -39,7 +39,9 @@ pub fn careless_work(edit rng: Rng, puzzle: Puzzle) -> Progress {
     }
 
     count = rng.between(0, 4)
-    for pin in rng.sample(possible_pins(puzzle, era), count) { progress.on(era).pins.push(pin) }
+    for pin in rng.sample(possible_pins(puzzle, era), count) {
+      expect progress.on(era).pins.add(pin, puzzle.house, era)
+    }
   }
 
   progress

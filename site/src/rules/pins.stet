@@ -1,9 +1,21 @@
 // The pins that hold one sheet to the sheet beneath it.
 import json { Json }
-import ./plan { FeatureId }
+import ./house { House }
+import ./plan { Era, FeatureId }
 
 pub data Pin { above: FeatureId, below: FeatureId }
 pub Pin is Json
+
+// Pins join like to like. Among unlike features, three could fit by luck and settle a sheet
+// wrongly. `era` is that of the upper sheet.
+pub fn Pin.joins_alike(self, house: House, era: Era) -> Bool {
+  claim if era != :today {
+    (upper, lower) = (house.plans[Int(era)], house.plans[Int(era) - 1])
+    result == (upper.features[@above].kind == lower.features[@below].kind)
+  }
+
+  house.plan(era).features[@above].kind == house.plan(era.later()).features[@below].kind
+}
 
 // They're in the order that they were pushed in.
 pub type Pins { pub readonly all: List<Pin> }
@@ -19,8 +31,22 @@ fn are_apart(a: Pin, b: Pin) -> Bool { a.above != b.above and a.below != b.below
 
 pub fn Pins.new() -> Pins { Pins { all: [] } }
 
+// Returns false, and changes nothing, if the pin's features are of different kinds.
+pub fn Pins.add(edit self, pin: Pin, house: House, era: Era) -> Bool {
+  claim result == pin.joins_alike(house, era)
+  claim if result {
+    @all == (old @all).filter(other => are_apart(other, pin)) + [pin]
+  }
+
+  claim if not result { identical(self, old self) }
+
+  if not pin.joins_alike(house, era) { return false }
+  @push(pin)
+  true
+}
+
 // The new pin replaces any that were in either of its features.
-pub fn Pins.push(edit self, pin: Pin) {
+fn Pins.push(edit self, pin: Pin) {
   claim @all == (old @all).filter(other => are_apart(other, pin)) + [pin]
 
   @all.retain(other => are_apart(other, pin))
@@ -31,6 +57,12 @@ pub fn Pins.pull(edit self, pin: Pin) {
   claim @all == (old @all).filter(other => other != pin)
 
   @all.retain(other => other != pin)
+}
+
+pub fn Pins.pull_unlike(edit self, house: House, era: Era) {
+  claim @all == (old @all).filter(pin => pin.joins_alike(house, era))
+
+  @all.retain(pin => pin.joins_alike(house, era))
 }
 
 test "a pin replaces those in either of its features, and leaves the rest" {

@@ -23,6 +23,26 @@ pub Progress is Json
 
 pub fn Progress.on(self, era: Era) -> edit SheetWork { @sheets[Int(era)] }
 
+// Saved work may have been written by hand or by another version, and only the house can tell
+// whether its pins join like to like.
+pub fn Progress.vetted(self, house: House) -> Progress {
+  claim every era: Era {
+    every pin in result.on(era).pins.all { pin.joins_alike(house, era) }
+  }
+
+  // Nothing else is lost.
+  claim every era: Era {
+    result.on(era).pins.all == @on(era).pins.all.filter(pin => pin.joins_alike(house, era))
+      and identical(result.on(era), SheetWork { ..@on(era), pins: result.on(era).pins })
+  }
+
+  claim identical(result, Progress { ..self, sheets: result.sheets })
+
+  var sound = self
+  for era in Era.all { sound.on(era).pins.pull_unlike(house, era) }
+  sound
+}
+
 pub fn Progress.drill(edit self, house: House, cell: Cell) {
   // Only a hole in the shaft's cell solves a house.
   claim @is_solved == (old @is_solved or cell == house.shaft)

@@ -8,7 +8,7 @@ fn pinned_truly(puzzle: Puzzle, left_out: [Int] = [4, 4, 4, 4]) -> Progress {
   var progress = Progress {}
   for age, era in old_eras {
     for i, pin in true_pins(puzzle, era) {
-      if i != left_out[age] { progress.on(era).pins.push(pin) }
+      if i != left_out[age] { expect progress.on(era).pins.add(pin, puzzle.house, era) }
     }
   }
 

@@ -13,7 +13,7 @@ import ./glide
 import ./saves
 
 pub live puzzle = builder.build(saves.number)
-pub live progress = saves.progress
+pub live progress = saves.progress.vetted(@puzzle.house)
 pub live layers = stack.lay(@puzzle, @progress)
 pub live unsettled = old_eras.filter(era => not @layers[Int(era)].fit.is_settled())
 pub live is_solved = @progress.is_solved
@@ -38,6 +38,11 @@ pub live poses = @layers[..Int(@top)].map(layer => layer.pose) + [@drawn_pose]
 pub live lit = stack.lit_cells(@puzzle.sheets[..@poses.size], @poses)
 
 pub live sheet_beneath = @puzzle.sheet(@top.later())
+
+// The pins that are shown join like to like, wherever they came from.
+tested claim every pin in @work.pins.all {
+  @top_sheet.plan.features[pin.above].kind == @sheet_beneath.plan.features[pin.below].kind
+}
 
 // These are where the two sheets' features are on the table.
 pub live marks_above = @top_sheet.marks.map(mark => @drawn_pose.apply(mark))
@@ -80,18 +85,15 @@ pub fn move_to(pose: Pose) {
 
 pub fn pick(feature: FeatureId?) { @picked = feature }
 
-// Pins join like to like. Among unlike features, three could fit by luck and settle a sheet
-// wrongly.
 pub fn pin_to(below: FeatureId) {
   above = @picked else return
   (kind, other) = (@top_sheet.plan.features[above].kind, @sheet_beneath.plan.features[below].kind)
-  if kind != other {
+  var pins = copy @work.pins
+  if not pins.add(Pin { above, below }, @puzzle.house, @top) {
     toasts.show(mismatch(kind, other), kind: :warning)
     return
   }
 
-  var pins = copy @work.pins
-  pins.push(Pin { above, below })
   refit(pins, @top_layer.pose)
 }
 

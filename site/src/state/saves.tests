@@ -70,9 +70,10 @@ test "an address that names no house opens the first" {
   expect tab.texts(css("#houses")) == ["Wren Court"]
 }
 
-test "saved pins are used only if they name real features, once each" {
+test "saved pins are used only if they name real features of one kind, once each" {
   (pins, shown) = each(
-    (`{"above":6,"below":0}`, 1),
+    (`{"above":5,"below":6}`, 1),
+    (`{"above":6,"below":0}`, 0),
     (`{"above":7,"below":0}`, 0),
     (`{"above":1,"below":0},{"above":2,"below":0}`, 0),
   )
@@ -80,6 +81,32 @@ test "saved pins are used only if they name real features, once each" {
   tab.store(:local, "houses", `[[1,{"sheets":[{},{"pins":{"all":[` + pins + `]}},{},{},{}]}]]`)
   tab.reload()
   expect tab.count(css(".pin")) == shown and tab.count(css(".ring")) == 7
+}
+
+test "a saved pin between unlike features is dropped, and the rest of the work is kept" {
+  tab = open_tab("/")
+  pins = `{"above":0,"below":1},{"above":6,"below":0},{"above":1,"below":2},{"above":2,"below":4}`
+  sheets = `[{},{"pins":{"all":[` + pins + `]},"has_read_archive":true},{},{},{}]`
+  tab.store(:local, "houses", `[[1,{"drilled":[0],"sheets":` + sheets + `}]]`)
+
+  // Without a reload, it comes as another tab's change.
+  if each(true, false) { tab.reload() }
+  tab.click(css("#tab-1908"))
+  expect tab.texts(css(".ends")) == ["Stair → Stair", "Pillar → Pillar", "Well → Well"]
+  expect tab.texts(css("#tab-1908 small")) == ["Settled"] and tab.count(css(".archive")) == 1
+  tab.click(css("#tab-shaft"))
+  expect tab.texts(css(".strike")) == ["At A1 the drill struck a wall of 1908."]
+}
+
+test "a sheet that was saved at an absurd place, turn or size can still be pinned" {
+  figure = each("0", "-1e308", "1e308", "1e999")
+  resting = `{"shift":{"x":N,"y":N},"degrees":N,"scale":N}`.replace("N", figure)
+  tab = open_tab("/")
+  tab.store(:local, "houses", `[[1,{"sheets":[{},{"resting":` + resting + `},{},{},{}]}]]`)
+  tab.reload()
+  expect not (placing(tab) else panic("it's drawn")).contains("NaN")
+  pin_namesakes(tab, ["Stair", "Pillar", "Well"])
+  expect tab.texts(css("#tab-1908 small")) == ["Settled"]
 }
 
 // The first version of the page saved this, at house 52.
