@@ -86,6 +86,16 @@ test "pins settle just if there are three and all are true, and four true ones e
   }
 }
 
+test "in every house, any two pins tie, and the newer is flagged" {
+  puzzle = build(each(1..=house_count))
+  for era in old_eras {
+    all = guesses(puzzle.sheet(era), puzzle.sheet(era.later()))
+    for two in subsets(all).filter(chosen => chosen.size == 2) {
+      expect fit_of(two).flagged == 1 and fit_of(two.reversed()).flagged == 1
+    }
+  }
+}
+
 // Saved work names a house by its number, a feature by its place in a list, and a hole by its cell.
 // So if a fingerprint changes, don't just record the new one. Either undo the change, or give
 // `houses` in state/saves.stet a new storage key as well.

@@ -13,6 +13,7 @@ const title_height = 150.0
 pub fn survey_all(edit rng: Rng, plans: [Plan]) -> List<Sheet> {
   claim result.size == era_count
   claim every i, sheet in result { Int(sheet.era) == i and sheet.plan == plans[i] }
+  claim every sheet in result { sheet.marks.size == sheet.plan.features.size }
 
   scales = [1.0] + rng.sample([0.6, 0.65, 0.7, 0.76], 4)
 
@@ -30,7 +31,7 @@ pub fn survey_all(edit rng: Rng, plans: [Plan]) -> List<Sheet> {
 
 // Cuts the paper to fit the drawing, with a strip for the title along the bottom.
 fn draw(edit rng: Rng, era: Era, plan: Plan, turned: Pose) -> Sheet {
-  claim result.era == era and result.plan == plan
+  claim result.era == era and result.plan == plan and result.marks.size == plan.features.size
 
   spots = plan.rooms.flat_map(room => room.corners()) + plan.features.map(feature => feature.spot)
   Bounds { low, high } = Bounds.around(spots.map(spot => turned.apply(spot.point())))

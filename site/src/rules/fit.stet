@@ -6,12 +6,18 @@ import ./pose { Point, Pose, origin }
 pub const smallest_scale = 0.5
 pub const largest_scale = 2.5
 
+// `clamp` would let a NaN through.
+pub fn limited_scale(scale: F64) -> F64 {
+  scale.max_ignoring_nan(smallest_scale).min_ignoring_nan(largest_scale)
+}
+
 // A pin as the fit sees it: a point of the sheet, and where that point ought to land.
 pub data Link { from: Point, to: Point }
 
 // Errors are whole millimeters, so that rounding noise can't move the flag between equal pins.
+// The noise is taken off first, since equal errors can fall on exactly half a millimeter.
 pub fn Link.error_mm(self, pose: Pose) -> Int {
-  ((pose.apply(@from) - @to).length() * 10.0).round().to_int_clamped(0)
+  ((pose.apply(@from) - @to).length() * 10.0).round_to(6).round().to_int_clamped(0)
 }
 
 pub type Fit {
@@ -24,12 +30,22 @@ pub type Fit {
   claim if @flagged is some(worst) {
     0 <= worst < @errors_mm.size and every error in @errors_mm { error <= @errors_mm[worst] }
   }
+  // A tie flags the newest pin, which is the last.
+  claim if @flagged is some(worst) {
+    every newer in worst + 1..@errors_mm.size { @errors_mm[newer] < @errors_mm[worst] }
+  }
 
 // With no pins the sheet stays in its `resting` pose. One pin only slides it, and two or more
 // decide its turn and scale as well.
 pub fn Fit.new(links: [Link], resting: Pose) -> Fit {
   claim result.errors_mm.size == links.size
   claim every i in 0..links.size { result.errors_mm[i] == links[i].error_mm(result.pose) }
+  claim if links.size >= 2 { 0.5 <= result.pose.scale <= 2.5 }
+  claim if links.size == 1 {
+    identical(result.pose, Pose { ..resting, shift: result.pose.shift })
+  }
+
+  claim if links.is_empty() { identical(result.pose, resting) }
 
   pose = match links {
     [] => resting
@@ -56,10 +72,7 @@ fn least_squares(links: [Link]) -> Pose {
   }
 
   scale = if spread > 0.0 { along.hypot(across) / spread } else { 1.0 }
-  turned = Pose {
-    degrees: across.atan2(along).to_degrees(),
-    scale: scale.clamp(smallest_scale, largest_scale),
-  }
+  turned = Pose { degrees: across.atan2(along).to_degrees(), scale: limited_scale(scale) }
 
   turned.putting(from_middle, to_middle)
 }
@@ -92,5 +105,7 @@ pub table strain_of(error_mm: Int) -> Strain {
 
 // Two pins can nearly always be satisfied, so it takes a third to show that they're right.
 pub fn Fit.is_settled(self) -> Bool {
+  claim result == (@errors_mm.size >= 3 and every error in @errors_mm { error <= 150 })
+
   @errors_mm.size >= 3 and @errors_mm.all(error => strain_of(error) == :snug)
 }

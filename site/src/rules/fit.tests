@@ -51,6 +51,19 @@ test "pins that ask for a dot get the smallest sheet, and take the strain" {
   expect fit.pose.scale == 0.5 and fit.errors_mm == [1000, 1000]
 }
 
+test "pins that ask for a giant get the largest sheet, and take the strain" {
+  fit = Fit([link(0.0, 0.0, 0.0, 0.0), link(100.0, 0.0, 1000.0, 0.0)], askew)
+  expect fit.pose.scale == 2.5 and fit.errors_mm == [3750, 3750]
+}
+
+// The middle pin of three in a row keeps two thirds of its error.
+test "a sheet settles with a pin 15 cm out, and not with one that's a millimeter further" {
+  (offset, error, is_settled) = each((22.5, 150, true), (22.65, 151, false))
+  ends: List<Link> = [link(-500.0, 0.0, -500.0, 0.0), link(500.0, 0.0, 500.0, 0.0)]
+  fit = Fit(ends + [link(0.0, 0.0, 0.0, offset)], askew)
+  expect fit.errors_mm[2] == error and fit.is_settled() == is_settled
+}
+
 fn squared_error(links: [Link], pose: Pose) -> F64 {
   var total = 0.0
   for pin in links { total += (pose.apply(pin.from) - pin.to).length_squared() }

@@ -35,6 +35,7 @@ pub type Puzzle { pub readonly house: House, pub readonly sheets: List<Sheet> }
 spec fn are_drawn_from(sheets: [Sheet], house: House) -> Bool {
   sheets.size == era_count
     and every i, sheet in sheets { Int(sheet.era) == i and sheet.plan == house.plans[i] }
+    and every sheet in sheets { sheet.marks.size == sheet.plan.features.size }
 }
 
 pub fn Puzzle.new(take house: House, take sheets: List<Sheet>) -> Puzzle {

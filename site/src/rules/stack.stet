@@ -1,8 +1,9 @@
 // Lays the sheets on the light table, each fitted to the one beneath. Today's plan is taped down,
 // so the table's coordinates are the ground's.
-import ./fit { Fit, Link, largest_scale, smallest_scale }
+import ./fit { Fit, Link, limited_scale }
 import ./ground { Cell, Rect, cell_count, square }
-import ./pins { Pin }
+import ./pins { Pin, Pins }
+import ./plan { era_count, feature_count }
 import ./pose { Bounds, Pose, point, shortest_turn }
 import ./progress { Progress, SheetWork }
 import ./sheet { Puzzle, Sheet }
@@ -12,8 +13,23 @@ pub const table_top = Bounds { low: point(-600.0, -520.0), high: point(2600.0, 1
 // `pose` takes the paper to the table.
 pub data Layer { pose: Pose, fit: Fit }
 
+// The errors are those of the sheet's own pins, oldest first, so the flag and the word "settled"
+// are about the pins that the player sees.
+spec fn is_fit_of(fit: Fit, pins: Pins, sheet: Sheet, beneath: Sheet) -> Bool {
+  fit.errors_mm.size == pins.all.size
+    and (pins.all.size < 2 or 0.5 <= fit.pose.scale <= 2.5)
+    and every i, pin in pins.all {
+      fit.errors_mm[i] == link_of(pin, sheet, beneath).error_mm(fit.pose)
+    }
+}
+
 // There's a layer for each era, from the bottom up.
 pub fn lay(puzzle: Puzzle, progress: Progress) -> List<Layer> {
+  claim result.size == era_count
+  claim every i in 1..era_count {
+    is_fit_of(result[i].fit, progress.sheets[i].pins, puzzle.sheets[i], puzzle.sheets[i - 1])
+  }
+
   taped = puzzle.sheet(:today).true_pose()
   var layers: List<Layer> = [Layer { pose: taped, fit: Fit([], taped) }]
   for i in 1..puzzle.sheets.size {
@@ -28,6 +44,10 @@ pub fn lay(puzzle: Puzzle, progress: Progress) -> List<Layer> {
 // The fit is made on the ground as the sheet beneath shows it. So errors are in real centimeters,
 // and they stay the same however that sheet is moved.
 fn lay_one(sheet: Sheet, work: SheetWork, beneath: Sheet, beneath_pose: Pose) -> Layer {
+  proved require sheet.marks.size == feature_count and beneath.marks.size == feature_count
+
+  claim is_fit_of(result.fit, work.pins, sheet, beneath)
+
   ground_to_table = beneath_pose.after(beneath.survey)
   links = work.pins.all.map(pin => link_of(pin, sheet, beneath))
   fit = Fit(links, ground_to_table.inverse().after(within_reach(work.resting)))
@@ -40,10 +60,12 @@ fn link_of(pin: Pin, sheet: Sheet, beneath: Sheet) -> Link {
 
 // A loose sheet can't be lost, since its middle stays on the table and it stays a sensible size.
 fn within_reach(pose: Pose) -> Pose {
+  claim 0.5 <= result.scale <= 2.5
+
   Pose {
     shift: pose.shift.max(table_top.low).min(table_top.high),
     degrees: shortest_turn(pose.degrees),
-    scale: pose.scale.clamp(smallest_scale, largest_scale),
+    scale: limited_scale(pose.scale),
   }
 }
 

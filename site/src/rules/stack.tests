@@ -40,6 +40,18 @@ test "a pinned sheet rides on the one beneath, and its errors don't change" {
   expect after[2].fit.errors_mm == before[2].fit.errors_mm
 }
 
+test "a hand's limits on scale are measured on the table, and the pins' on the plan beneath" {
+  puzzle = build(1)
+  var progress = pinned_truly(puzzle)
+  progress.sheets[1] = SheetWork { resting: Pose { scale: 9.0 } }
+  layers = lay(puzzle, progress)
+  expect layers[1].pose.scale.is_near(2.5, 1e-9)
+  expect layers[2].pose.scale > 2.6 and layers[2].fit.is_settled()
+
+  progress.sheets[2] = SheetWork { resting: Pose { scale: 0.1 } }
+  expect lay(puzzle, progress)[2].pose.scale.is_near(0.5, 1e-9)
+}
+
 test "a sheet that was left far away, with no size, is brought within reach" {
   lost = Pose { shift: point(9e9, -9e9), degrees: 725.0, scale: 0.0 }
   expect within_reach(lost) == Pose { shift: point(2600.0, -520.0), degrees: 5.0, scale: 0.5 }

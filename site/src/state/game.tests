@@ -22,6 +22,31 @@ test "a false pin strains the sheet and is flagged, and pulling it lets the shee
   expect tab.count(css(".flagged")) == 1
 }
 
+test "of two pins that tie, the flag is on whichever was pushed in last" {
+  tab = open_tab("/")
+  reloads = each(false, true)
+  for name in ["Stair", "Well", "Stair"] {
+    pin_namesakes(tab, [name])
+    if reloads { tab.reload() }
+    expect tab.texts(css(".error")).all(error => error == "0 cm")
+    expect tab.texts(css(".flagged .ends")) == ["{name} → {name}"]
+  }
+}
+
+// Each of these is 3407.5 mm out, and noise used to round the older up and the newer down.
+test "a tie that falls on half a millimeter still flags the newer pin" {
+  tab = open_tab("/?house=36")
+  tab.click(css("#tab-1611"))
+  for (above, below) in [("Dovecote b", "Dovecote"), ("Well a", "Well b")] {
+    tab.click("{above}, 1611")
+    tab.click("{below}, 1724")
+    wait(1s)
+  }
+
+  expect tab.texts(css(".error")) == ["341 cm", "341 cm"]
+  expect tab.texts(css(".flagged .ends")) == ["Well a → Well b"]
+}
+
 test "half a pin is dropped by Escape, by a second click, or by changing sheets" {
   tab = open_tab("/")
   tab.click("Well, 1908")
