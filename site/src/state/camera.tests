@@ -3,7 +3,7 @@ import random
 import test_tabs { BoundingBox, BrowserTab, css, open_tab, wait }
 import ../answers { careless_work }
 import ../builder/builder { build }
-import ../playing { pin_namesakes }
+import ../playing { drag, pin_namesakes, placing }
 import ../rules/plan { old_eras }
 import ../rules/pose { Point, point }
 
@@ -73,6 +73,19 @@ test "with the view drawn back, a thread that's let go just inside a target is t
   expect tab.texts(css(".ends")).last() == "Stair → Stair"
 }
 
+test "wherever the view had gone, each corner of the grid can be chosen for drilling" {
+  set_time_limit(120s)
+  tab = open_thrown_sheet()
+  tab.resize(each(1280, 320), 800)
+  tab.click(css("#tab-shaft"))
+  for (column, x) in [("A", 10.0), ("I", 1790.0)] {
+    for (row, y) in [(1, 10.0), (6, 1190.0)] {
+      drag(tab, point(x, y), point(x, y))
+      expect tab.is_visible("Drill at {column}{row}")
+    }
+  }
+}
+
 // A tiny 1816 plan lies on a huge one of 1908, so no one view suits them both.
 fn open_ill_matched_sheets() -> BrowserTab {
   tab = open_tab("/")
@@ -82,6 +95,12 @@ fn open_ill_matched_sheets() -> BrowserTab {
   tab.type("Scale", "50")
   wait(1s)
   tab
+}
+
+test "a sheet follows a drag at any zoom, from any part of the glass" {
+  tab = open_ill_matched_sheets()
+  drag(tab, point(2700.0, 700.0), point(2300.0, 900.0))
+  expect placing(tab) == "translate(1160.0 900.0) rotate(0.00) scale(0.5000)"
 }
 
 test "the view holds still while a thread is dragged, and then goes to the targets" {

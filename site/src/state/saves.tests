@@ -1,5 +1,10 @@
+import json
 import test_tabs { css, open_tab, wait }
+import ../answers { true_pins }
+import ../builder/builder { build, house_count }
 import ../playing { align_all, pin_namesakes, placing, press_keys }
+import ../rules/ground { cell_name }
+import ../rules/plan { old_eras }
 
 with test_tabs
 
@@ -119,4 +124,23 @@ test "work that the first version saved still opens as it was left" {
   expect tab.texts(css(".stage small")) == ["Settled", "Settled", "Settled", "Settled", "Not sunk"]
   expect tab.texts(css(".step .left")) == ["29", "15", "10", "4", "1"]
   expect tab.texts(css(".strike")) == ["At A1 the drill struck a wall of 1724."]
+}
+
+// The other tests of all sixty houses run as native code, and the page builds its own in
+// JavaScript.
+test "in every house, the page opens saved true pins as settled, with the shaft's cell lit" {
+  set_time_limit(600s)
+  tab = open_tab("/")
+  for house in 1..=house_count {
+    puzzle = build(house)
+    var work = Progress {}
+    for era in old_eras {
+      for pin in true_pins(puzzle, era) { expect work.on(era).pins.add(pin, puzzle.house, era) }
+    }
+
+    tab.store(:local, "houses", "[[{house},{json.encode(work)}]]", is_heard: false)
+    tab.visit("/?house={house}")
+    expect tab.count(css(".stage .is-settled")) == 4
+    expect tab.attribute(css(".lit"), "data-cell") == cell_name(puzzle.house.shaft)
+  }
 }
