@@ -22,36 +22,47 @@ to a house.
 
 ## The rules that it keeps
 
-| Rule | How it's known |
-|-|-|
-| Exactly one cell is clear of walls in all five periods. | Checked each time a house is built. It's proved that no `House` can exist without it. |
-| Each old plan shares at least three different features with the next. | The same. |
-| If a sheet has any pins, one is flagged, and none has a larger error, to the millimeter. | Proved of the fit. Measuring an error, and drawing the flag, are only tested. |
-| The fit only slides, turns and scales evenly. | A `Pose` can't say anything else. That applying one keeps shapes is tested. |
-| The drill goes through the clear cell and no other, and no point of that cell is in a wall. | Proved. Turning a click into a cell is only tested. |
-| Between two sheets no feature has two pins, and a new pin displaces only those in its features. | Proved. |
+| Rule | How it's known | What's only tested |
+|-|-|-|
+| Exactly one cell is clear of walls in all five periods. | Checked each time a house is built. It's proved that no `House` can exist without it, and that each year's sheet carries that year's plan. | Drawing the walls, and lighting the cells. |
+| Each old plan shares at least three different features with the next. | The same. | Counting the shared features, and placing them on the paper. |
+| If a sheet has any pins, one is flagged, and none has a larger error, to the millimeter. A tie flags the newest. | Proved. | Measuring and rounding an error, and drawing the flag. |
+| A sheet is settled just if it has three or more pins, all within 15 cm. | Proved. | Measuring an error, and showing the verdict. |
+| The fit only slides, turns and scales evenly. | A `Pose` can't say anything else. | That applying one keeps shapes. |
+| With two or more pins, the fit's scale is from 50% to 250%. With fewer, the fit leaves the scale alone, and the hand has the same limits. | Proved. | Converting between the plan beneath and the table. |
+| The drill goes through the clear cell and no other, and no point of that cell is in a wall. Anywhere else, a wall of the year that's named lies in the cell, and no newer wall does. | Proved, as far as the list of wrong holes. | Turning a click into a cell, and wording the list. |
+| Between two sheets no feature has two pins, and a new pin displaces only those in its features. | Proved. Saved pins are checked as they're read. | |
+| A pin is accepted just if it joins two features of one kind. | Proved. Saved work is vetted as it's read, which is proved to drop the unlike pins and nothing else. | That the page shows only vetted work. |
+| The view holds all seven rings of the top sheet or, once one is chosen, all seven beneath. No ring covers the middle of another of its seven, if any view could manage that. | Proved of the frame that's chosen. | Giving it the right rings, and turning it into pixels. |
 
 These are tested for every one of the sixty houses, and not proved:
 
-- The builder finds a house. No two of its surveyors share a scale or a north, and some wall
-  survives from each plan to the next.
+- The builder finds a house, and it's still the one that saved work refers to. No two of its
+  surveyors share a scale or a north, and some wall survives from each plan to the next.
 - Without any one of the old plans, more than one cell would look clear.
 - A set of pins settles a sheet just if there are three or more and all are true. Four settled
   sheets light the shaft's cell and no other.
 - With four true pins and one false, the flag is on the false one. With fewer true pins it can be
-  on a true one, and the 1611 plan has only three.
+  on a true one, and the 1611 plan has only three. Any two pins tie, and the newer is flagged.
+- In 300 games of careless pins and moves, some view always keeps the rings apart.
 
 That the fit has the least squared error is tested on generated pins. Page tests cover the gestures,
-the figures and drawings that are shown, saving, and a phone's layout.
+the figures and drawings that are shown, saving, a game saved by the first version, a phone's layout,
+and the rings' reach on screens as narrow as 320 pixels.
 
     stet prove --thorough && stet test --thorough --scripts
 
 ## Where the brief was silent
 
 - Today's plan is taped down, and each old sheet is pinned only to the next later one.
-- A pin joins two features of one kind. A well can't be pinned to a chimney.
+- A pin joins two features of one kind. A well can't be pinned to a chimney, and a saved pin like
+  that is dropped without a word.
 - If errors tie, the newest pin gets the flag. A lone pin is flagged too, at 0 cm.
-- The fit keeps a sheet between 50% and 250% of its paper size, measured on the plan beneath.
+- The fit keeps a sheet between 50% and 250% of its paper size, measured on the plan beneath. Until
+  there are two pins the hand sets the size, within the same limits measured on the table. The dial
+  measures on the table, so it can read outside them if the plan beneath is itself the wrong size.
+- The view slides and zooms by itself, once the pointer lets go. If showing both sheets would crowd
+  the rings, it closes in on those that can be chosen.
 - You may drill at any time. Wrong holes and hints are counted, and cost nothing else.
 
 ## The code
@@ -59,7 +70,8 @@ the figures and drawings that are shown, saving, and a phone's layout.
 In site/src, `rules/` has the geometry, the fit and the claims, and `builder/` proposes houses for
 the rules to check. `state/` has the vars and gestures, `views/` the markup, and `art/` and
 `words.stet` what's drawn and said. Saved work refers to a house by its number, so a change to the
-builder that alters the houses needs a new storage key in `state/saves.stet`.
+builder that alters the houses needs a new storage key in `state/saves.stet`. A test holds each
+house to its line in `builder/fingerprints.txt`, so that such a change is noticed.
 
 It uses Stet's look, tabs, dialog, toasts, icons and extra/gestures. It leaves these parts:
 
