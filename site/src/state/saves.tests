@@ -70,6 +70,17 @@ test "two tabs add to the same work, even with a pin half made" {
   }
 }
 
+// The 1908 plan of the first house is pinned by its stair, pillar and well.
+const three_pins = `{"above":0,"below":1},{"above":1,"below":2},{"above":2,"below":4}`
+
+test "a hint taken in a tab that was frozen keeps the pins that another tab made meanwhile" {
+  tab = open_tab("/")
+  sheets = `[{},{"pins":{"all":[` + three_pins + `]}},{},{},{}]`
+  tab.store(:local, "houses", `[[1,{"sheets":` + sheets + `}]]`, is_heard: false)
+  tab.click("Hint from the archive")
+  expect tab.texts(css(".ends")) == ["Stair → Stair", "Pillar → Pillar", "Well → Well"]
+}
+
 test "an address that names no house opens the first" {
   tab = open_tab("/?house={each("0", "61", "wren", "")}")
   expect tab.texts(css("#houses")) == ["Wren Court"]
