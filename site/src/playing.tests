@@ -45,3 +45,22 @@ pub fn align_all(tab: BrowserTab, number: HouseNumber) {
 pub fn press_keys(tab: BrowserTab, keys: Str) {
   for key in keys.words() { tab.press_in(light_table, key) }
 }
+
+// These are all the kinds of move that are saved.
+pub type Deed = slide | turn | pin | pull | start_again | hint | drill
+
+// Makes a move on the 1908 plan of the first house, unless the page has disabled its control.
+pub fn perform(tab: BrowserTab, deed: Deed) {
+  match deed {
+    :slide => press_keys(tab, "right")
+    :turn => if tab.is_enabled("Turn") { tab.type("Turn", "40") }
+    :pin => pin_namesakes(tab, ["Dovecote"])
+    :pull => tab.click("Pull pin 1")
+    :start_again => tab.click("Start this sheet again")
+    :hint => if tab.is_enabled("Hint from the archive") { tab.click("Hint from the archive") }
+    :drill => {
+      tab.click(css("#tab-shaft"))
+      if tab.is_visible(light_table) { press_keys(tab, "right enter") }
+    }
+  }
+}

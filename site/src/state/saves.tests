@@ -1,8 +1,8 @@
 import json
-import test_tabs { css, open_tab, wait }
+import test_tabs { BrowserTab, css, open_tab, wait }
 import ../answers { true_pins }
 import ../builder/builder { build, house_count }
-import ../playing { align_all, pin_namesakes, placing, press_keys }
+import ../playing { Deed, align_all, perform, pin_namesakes, placing, press_keys }
 import ../rules/ground { cell_name }
 import ../rules/plan { old_eras }
 
@@ -79,6 +79,34 @@ test "a hint taken in a tab that was frozen keeps the pins that another tab made
   tab.store(:local, "houses", `[[1,{"sheets":` + sheets + `}]]`, is_heard: false)
   tab.click("Hint from the archive")
   expect tab.texts(css(".ends")) == ["Stair → Stair", "Pillar → Pillar", "Well → Well"]
+}
+
+// The pins, hint and holes of the 1908 plan, as they come back after a reload.
+fn kept_work(tab: BrowserTab) -> List<Text> {
+  tab.reload()
+  tab.click(css("#tab-1908"))
+  notes = tab.texts(css(".ends, .archive"))
+  tab.click(css("#tab-shaft"))
+  notes + tab.texts(css(".strike"))
+}
+
+test "any move keeps the same work, whether or not its tab had heard of another's" {
+  deed = each(Deed.all)
+  sheets = `[{},{"pins":{"all":[` + three_pins + `]},"has_read_archive":true},{},{},{}]`
+  (awake, frozen) = (open_tab("/", browser: "awake"), open_tab("/", browser: "frozen"))
+  for tab in [awake, frozen] {
+    pin_namesakes(tab, ["Stair"])
+    tab.store(
+      :local,
+      "houses",
+      `[[1,{"drilled":[5],"sheets":` + sheets + `}]]`,
+      is_heard: tab == awake,
+    )
+
+    perform(tab, deed)
+  }
+
+  expect kept_work(frozen) == kept_work(awake) and not kept_work(awake).is_empty()
 }
 
 test "an address that names no house opens the first" {
