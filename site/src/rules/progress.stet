@@ -2,7 +2,7 @@
 import json { Json }
 import ./ground { Cell }
 import ./house { House }
-import ./pins { Pins }
+import ./pins { Pin, Pins }
 import ./plan { Era, era_count }
 import ./pose { Pose, point }
 
@@ -41,6 +41,36 @@ pub fn Progress.vetted(self, house: House) -> Progress {
   var sound = self
   for era in Era.all { sound.on(era).pins.pull_unlike(house, era) }
   sound
+}
+
+// What a player can do to a sheet. Each pose is where the sheet is to rest, if its pins allow.
+pub type Move = place(Pose) | pin(Pin, Pose) | pull(Pin, Pose) | start_again | read_archive
+
+pub fn Progress.make(edit self, house: House, era: Era, move: Move) {
+  // A pin is lost only if it's pulled, a new one takes its place, or its sheet is started again.
+  claim every kept in (old self).on(era).pins.all {
+    @on(era).pins.all.has(kept) or match move {
+      :pin(pin, _) => pin.above == kept.above or pin.below == kept.below
+      :pull(pin, _) => pin == kept
+      :start_again => true
+      :place(_) | :read_archive => false
+    }
+  }
+
+  claim every other: Era { other == era or identical(@on(other), (old self).on(other)) }
+  claim identical(self, Progress { ..old self, sheets: @sheets })
+
+  edit work = @on(era)
+  match move {
+    :place(pose) => work.resting = pose
+    :pin(pin, pose) => if work.pins.add(pin, house, era) { work.resting = pose }
+    :pull(pin, pose) => {
+      work.pins.pull(pin)
+      work.resting = pose
+    }
+    :start_again => work = SheetWork { has_read_archive: work.has_read_archive }
+    :read_archive => work.has_read_archive = true
+  }
 }
 
 pub fn Progress.drill(edit self, house: House, cell: Cell) {

@@ -3,10 +3,10 @@ import widgets/toasts
 import ../builder/builder
 import ../rules/ground { Cell }
 import ../rules/handling { freedom_with }
-import ../rules/pins { Pin, Pins }
+import ../rules/pins { Pin }
 import ../rules/plan { Era, FeatureId, old_eras }
 import ../rules/pose { Pose }
-import ../rules/progress { Progress, SheetWork, as_dealt }
+import ../rules/progress { Move }
 import ../rules/stack
 import ../words { mismatch }
 import ./glide
@@ -80,7 +80,7 @@ pub fn drill(cell: Cell) { saves.save_hole(@puzzle.house, cell) }
 pub fn move_to(pose: Pose) {
   if @freedom == :fixed { return }
   glide.finish()
-  saves.save_work(@top, SheetWork { ..@work, resting: pose })
+  make(:place(pose))
 }
 
 pub fn pick(feature: FeatureId?) { @picked = feature }
@@ -88,29 +88,23 @@ pub fn pick(feature: FeatureId?) { @picked = feature }
 pub fn pin_to(below: FeatureId) {
   above = @picked else return
   (kind, other) = (@top_sheet.plan.features[above].kind, @sheet_beneath.plan.features[below].kind)
-  var pins = copy @work.pins
-  if not pins.add(Pin { above, below }, @puzzle.house, @top) {
+  pin = Pin { above, below }
+  if not pin.joins_alike(@puzzle.house, @top) {
     toasts.show(mismatch(kind, other), kind: :warning)
     return
   }
 
-  refit(pins, @top_layer.pose)
+  refit(:pin(pin, @top_layer.pose))
 }
 
-pub fn pull(pin: Pin) {
-  var pins = copy @work.pins
-  pins.pull(pin)
-  refit(pins, @top_layer.pose)
-}
+pub fn pull(pin: Pin) { refit(:pull(pin, @top_layer.pose)) }
+pub fn read_archive() { make(:read_archive) }
+pub fn start_sheet_again() { refit(:start_again) }
 
-pub fn read_archive() {
-  saves.save_work(@top, SheetWork { ..@work, has_read_archive: true })
-}
-
-pub fn start_sheet_again() { refit(Pins(), as_dealt) }
-
-fn refit(pins: Pins, resting: Pose) {
+fn refit(move: Move) {
   glide.set_off(@drawn_pose)
   @picked = none
-  saves.save_work(@top, SheetWork { ..@work, pins, resting })
+  make(move)
 }
+
+fn make(move: Move) { saves.save_move(@puzzle.house, @top, move) }

@@ -5,7 +5,7 @@ import ../builder/builder { HouseNumber }
 import ../rules/ground { Cell }
 import ../rules/house { House }
 import ../rules/plan { Era }
-import ../rules/progress { Progress, SheetWork }
+import ../rules/progress { Move, Progress }
 
 // This key goes with the houses that builder/fingerprints.txt records.
 live houses = storage.slot("houses", Map<Int, Progress>())
@@ -27,9 +27,10 @@ task remember_house {
 
 pub fn progress_at(house: HouseNumber) -> Progress? { @houses.value.get(house) }
 
-pub fn save_work(era: Era, work: SheetWork) {
+// A move is made on the newest saved work, since this tab may not have heard of another's.
+pub fn save_move(built: House, era: Era, move: Move) {
   house = @number
-  @houses.change(all => all.get_or_insert(house, Progress {}).on(era) = copy work)
+  @houses.change(all => all.get_or_insert(house, Progress {}).make(built, era, move))
 }
 
 pub fn save_hole(built: House, cell: Cell) {
