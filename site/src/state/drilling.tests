@@ -1,5 +1,5 @@
 import test_tabs { css, open_tab, wait }
-import ../playing { align_all, light_table, placing, press_keys }
+import ../playing { align_all, light_table, perform, placing, press_keys }
 
 with test_tabs
 
@@ -47,4 +47,15 @@ test "a lucky guess ends with the true house, and an honest count of holes and h
   expect tab.attribute(css(".era-today .hole"), "d") == "M14 214H186V386H14Z"
   expect tab.attribute(css(".car .lid"), "d")
     == "M-78.2 -114.1L50.6 -100.1L-13.8 -67.9L-142.6 -81.9Z"
+}
+
+test "reading the archive after the shaft is sunk doesn't count as a hint" {
+  tab = open_tab("/")
+  tab.click(css("#tab-shaft"))
+  press_keys(tab, "down down enter")
+  tab.click(css("#tab-1908"))
+  perform(tab, :hint)
+  expect tab.texts(css(".archive li")) == ["Sundial: carted off before 2027."]
+  tab.click(css("#tab-shaft"))
+  expect tab.has_text(css(".advice"), "with your first hole, and no hints.")
 }
