@@ -43,6 +43,17 @@ pub fn Progress.vetted(self, house: House) -> Progress {
   sound
 }
 
+// Once a house is solved, nothing changes the holes and hints that it was solved with.
+spec fn keeps_the_score(earlier: Progress, later: Progress) -> Bool {
+  if earlier.is_solved {
+    later.is_solved and identical(later.drilled, earlier.drilled) and every era: Era {
+      later.on(era).has_read_archive == earlier.on(era).has_read_archive
+    }
+  } else {
+    true
+  }
+}
+
 // What a player can do to a sheet. Each pose is where the sheet is to rest, if its pins allow.
 pub type Move = place(Pose) | pin(Pin, Pose) | pull(Pin, Pose) | start_again | read_archive
 
@@ -59,6 +70,7 @@ pub fn Progress.make(edit self, house: House, era: Era, move: Move) {
 
   claim every other: Era { other == era or identical(@on(other), (old self).on(other)) }
   claim identical(self, Progress { ..old self, sheets: @sheets })
+  claim keeps_the_score(old self, self)
 
   edit work = @on(era)
   match move {
@@ -81,6 +93,7 @@ pub fn Progress.drill(edit self, house: House, cell: Cell) {
   }
 
   claim identical(@sheets, old @sheets)
+  claim keeps_the_score(old self, self)
 
   @drilled.add(cell)
   if house.drill(cell) is none { @is_solved = true }
