@@ -63,7 +63,8 @@ and the rings' reach on screens as narrow as 320 pixels.
   measures on the table, so it can read outside them if the plan beneath is itself the wrong size.
 - The view slides and zooms by itself, once the pointer lets go. If showing both sheets would crowd
   the rings, it closes in on those that can be chosen.
-- You may drill at any time. Wrong holes and hints are counted, and cost nothing else.
+- You may drill at any time. Wrong holes and hints are counted, and cost nothing else. Once the
+  shaft is sunk the counts are final, and every hint is shown.
 
 ## The code
 

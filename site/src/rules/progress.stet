@@ -72,6 +72,7 @@ pub fn Progress.make(edit self, house: House, era: Era, move: Move) {
   claim identical(self, Progress { ..old self, sheets: @sheets })
   claim keeps_the_score(old self, self)
 
+  is_in_play = not @is_solved
   edit work = @on(era)
   match move {
     :place(pose) => work.resting = pose
@@ -81,7 +82,7 @@ pub fn Progress.make(edit self, house: House, era: Era, move: Move) {
       work.resting = pose
     }
     :start_again => work = SheetWork { has_read_archive: work.has_read_archive }
-    :read_archive => work.has_read_archive = true
+    :read_archive => if is_in_play { work.has_read_archive = true }
   }
 }
 
@@ -89,12 +90,13 @@ pub fn Progress.drill(edit self, house: House, cell: Cell) {
   // Only a hole in the shaft's cell solves a house.
   claim @is_solved == (old @is_solved or cell == house.shaft)
   claim every other: Cell {
-    @drilled.has(other) == (other == cell or (old @drilled).has(other))
+    @drilled.has(other) == ((old @drilled).has(other) or (other == cell and not old @is_solved))
   }
 
   claim identical(@sheets, old @sheets)
   claim keeps_the_score(old self, self)
 
+  if @is_solved { return }
   @drilled.add(cell)
   if house.drill(cell) is none { @is_solved = true }
 }

@@ -9,6 +9,7 @@ import ./pin_list { PinList }
 
 pub view SheetNotes() {
   surveyor = surveyor_of(game.top)
+  is_archive_open = game.work.has_read_archive or game.is_solved
 
   if game.progress.sheets.all(work => work.pins.all.is_empty()) { <Brief/> }
   <hgroup class="era-{game.top.name}">
@@ -16,11 +17,11 @@ pub view SheetNotes() {
     <p>"{surveyor.signature}, {game.top.year}"</p>
   </hgroup>
   <Advice/>
-  if game.work.has_read_archive { <Archive/> }
+  if is_archive_open { <Archive/> }
   <PinList/>
   <Dials/>
   <div class="row">
-    <button class="small" disabled={game.work.has_read_archive} on.click={game.read_archive()}>
+    <button class="small" disabled={is_archive_open} on.click={game.read_archive()}>
       "Hint from the archive"
     </button>
     <button class="small" on.click={game.start_sheet_again()}>"Start this sheet again"</button>
