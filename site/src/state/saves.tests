@@ -142,6 +142,14 @@ test "a saved pin between unlike features is dropped, and the rest of the work i
   expect tab.texts(css(".strike")) == ["At A1 the drill struck a wall of 1908."]
 }
 
+test "a saved pin that can't be read doesn't cost the player another house" {
+  tab = open_tab("/")
+  damaged = `{"sheets":[{},{"pins":{"all":[{"above":7,"below":0}]}},{},{},{}]}`
+  tab.store(:local, "houses", `[[1,{"drilled":[9],"is_solved":true}],[2,` + damaged + `]]`)
+  tab.reload()
+  expect tab.texts(css("#tab-shaft small")) == ["Sunk"]
+}
+
 test "a sheet that was saved at an absurd place, turn or size can still be pinned" {
   figure = each("0", "-1e308", "1e308", "1e999")
   resting = `{"shift":{"x":N,"y":N},"degrees":N,"scale":N}`.replace("N", figure)
