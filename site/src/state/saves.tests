@@ -150,6 +150,36 @@ test "a saved pin that can't be read doesn't cost the player another house" {
   expect tab.texts(css("#tab-shaft small")) == ["Sunk"]
 }
 
+// Each X is a part of a house's saved entry, from the whole of it down to one figure.
+const saved_parts: List<Text> = [
+  `X`,
+  `[X,{}]`,
+  `[2,X]`,
+  `[2,{"is_solved":X}]`,
+  `[2,{"drilled":[X]}]`,
+  `[2,{"sheets":X}]`,
+  `[2,{"sheets":[{},X,{},{},{}]}]`,
+  `[2,{"sheets":[{},{"resting":{"scale":X}},{},{},{}]}]`,
+  `[2,{"sheets":[{},{"has_read_archive":X},{},{},{}]}]`,
+  `[2,{"sheets":[{},{"pins":{"all":[{"above":X,"below":1},{"above":0,"below":2}]}},{},{},{}]}]`,
+]
+
+test "whatever is wrong with one saved house, the others are kept, and so is the damaged text" {
+  set_time_limit(120s)
+  part = each(saved_parts)
+  tab = open_tab("/")
+  for junk in ["null", "0", "99", "[]", `"wren"`] {
+    text = `[[1,{"drilled":[0]}],` + part.replace("X", junk) + `,[3,{"is_solved":true}]]`
+    tab.store(:local, "houses", text)
+    perform(tab, :slide)
+    kept = json.decode<Map<Int, Progress>>(tab.stored(:local, "houses") else "")
+    expect kept.get(1)?.drilled == Set.of([0]) and kept.get(3)?.is_solved == true
+    if json.try_decode<Map<Int, Progress>>(text) is none {
+      expect tab.stored_keys(:local).any(key => tab.stored(:local, key) == text)
+    }
+  }
+}
+
 test "a sheet that was saved at an absurd place, turn or size can still be pinned" {
   figure = each("0", "-1e308", "1e308", "1e999")
   resting = `{"shift":{"x":N,"y":N},"degrees":N,"scale":N}`.replace("N", figure)
