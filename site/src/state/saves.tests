@@ -168,7 +168,7 @@ test "whatever is wrong with one saved house, the others are kept, and so is the
   set_time_limit(120s)
   part = each(saved_parts)
   tab = open_tab("/")
-  for junk in ["null", "0", "99", "[]", `"wren"`] {
+  for junk in ["null", "0", "3", "99", "[]", `"wren"`] {
     text = `[[1,{"drilled":[0]}],` + part.replace("X", junk) + `,[3,{"is_solved":true}]]`
     tab.store(:local, "houses", text)
     perform(tab, :slide)
