@@ -64,3 +64,10 @@ test "a drag doesn't carry over to another sheet that's taken up in the middle o
   expect tab.texts(css("h2")) == ["The Principal Floor"]
   expect placing(tab) == "translate(1560.0 700.0) rotate(0.00) scale(1.0000)"
 }
+
+test "Alt+Left, which is the browser's Back, doesn't slide the sheet" {
+  tab = open_tab("/")
+  before = placing(tab)
+  tab.press_in(light_table, "alt+left")
+  expect placing(tab) == before
+}
