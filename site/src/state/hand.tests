@@ -71,3 +71,17 @@ test "Alt+Left, which is the browser's Back, doesn't slide the sheet" {
   tab.press_in(light_table, "alt+left")
   expect placing(tab) == before
 }
+
+test "each key that works the table does so only when it isn't part of a shortcut" {
+  (stage, keys) = each(("1908", "left right up down"), ("shaft", "right down left up enter"))
+  tab = open_tab("/")
+  tab.click(css("#tab-{stage}"))
+  tab.press_in(light_table, "right")
+  for key in keys.words() {
+    before = (placing(tab), tab.screen())
+    for held in ["alt+", "ctrl+", "meta+", ""] {
+      tab.press_in(light_table, held + key)
+      expect ((placing(tab), tab.screen()) == before) == (held != "")
+    }
+  }
+}
