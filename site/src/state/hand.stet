@@ -63,6 +63,7 @@ pub fn lift(event: PointerEvent) {
 pub fn cancel(event: PointerEvent) { @pointers.cancel(event) }
 
 pub fn press_key(event: KeyEvent) {
+  if event.alt or event.ctrl or event.meta { return }  // Shortcuts belong to the browser.
   if event.key == "Enter" and game.stage == :drilling { drilling.drill() }
   (across, down) = direction(event.key) else return
   event.prevent_default()
