@@ -114,6 +114,24 @@ test "the view holds still while a thread is dragged, and then goes to the targe
   expect count_in_reach(tab, ".target") == 7
 }
 
+// The pointer goes to where the target is, even if the edge of the glass hides it.
+fn drop_thread(tab: BrowserTab, ring: Str, target: Str) -> Point {
+  tab.hover(ring)
+  tab.pointer_down()
+  tab.point_at(css(".glass"), 5.0, 5.0)
+  at = middle(tab.bounding_box(target))
+  tab.point_at(css("html"), at.x, at.y)
+  tab.pointer_up()
+  at
+}
+
+test "a thread that's let go over the notebook isn't tied to a feature that can't be seen" {
+  tab = open_ill_matched_sheets()
+  at = drop_thread(tab, "Dovecote, 1816", "Dovecote, 1908")
+  expect at.x > tab.bounding_box(css(".notebook")).x
+  expect tab.texts(css(".ends")) == []
+}
+
 test "a thread whose sheet is put away doesn't go on holding the view" {
   tab = open_ill_matched_sheets()
   tab.finger_down("Well, 1816", 10.0, 10.0)
