@@ -5,7 +5,7 @@ import ../answers { careless_work }
 import ../builder/builder { build }
 import ../playing { drag, pin_namesakes, placing }
 import ../rules/plan { old_eras }
-import ../rules/pose { Point, point }
+import ../rules/pose { Point, origin, point }
 
 with test_tabs
 
@@ -114,13 +114,15 @@ test "the view holds still while a thread is dragged, and then goes to the targe
   expect count_in_reach(tab, ".target") == 7
 }
 
-// The pointer goes to where the target is, even if the edge of the glass hides it.
+// The pointer goes as near to the target as the window allows, even past the edge of the glass.
 fn drop_thread(tab: BrowserTab, ring: Str, target: Str) -> Point {
   tab.hover(ring)
   tab.pointer_down()
   tab.point_at(css(".glass"), 5.0, 5.0)
-  at = middle(tab.bounding_box(target))
-  tab.point_at(css("html"), at.x, at.y)
+  window = tab.bounding_box(css("html"))
+  at = middle(tab.bounding_box(target)).max(origin).min(point(window.width, window.height) - 1.0)
+  glass = tab.bounding_box(css(".glass"))
+  tab.point_at(css(".glass"), at.x - glass.x, at.y - glass.y)
   tab.pointer_up()
   at
 }
@@ -130,6 +132,21 @@ test "a thread that's let go over the notebook isn't tied to a feature that can'
   at = drop_thread(tab, "Dovecote, 1816", "Dovecote, 1908")
   expect at.x > tab.bounding_box(css(".notebook")).x
   expect tab.texts(css(".ends")) == []
+}
+
+test "a thread that's let go on a like feature is tied just if that's on the glass" {
+  set_time_limit(120s)
+  tab = open_ill_matched_sheets()
+  tab.resize(each(1280, 320), 800)
+  for name in ["Stair", "Pillar a", "Well", "Yew", "Dovecote"] {
+    at = drop_thread(tab, "{name}, 1816", "{name.cut(' ').0}, 1908")
+    glass = tab.bounding_box(css(".glass"))
+    is_seen = 0.0 < at.x - glass.x < glass.width and 0.0 < at.y - glass.y < glass.height
+    expect (tab.count(css(".pin")) == 1) == is_seen
+    tab.click("Start this sheet again")
+    tab.type("Scale", "50")
+    wait(1s)
+  }
 }
 
 test "a thread whose sheet is put away doesn't go on holding the view" {
