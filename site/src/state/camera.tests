@@ -137,7 +137,8 @@ test "a thread that's let go over the notebook isn't tied to a feature that can'
 test "a thread that's let go on a like feature is tied just if that's on the glass" {
   set_time_limit(120s)
   tab = open_ill_matched_sheets()
-  tab.resize(each(1280, 320), 800)
+  (width, height) = each((1280, 800), (320, 1400))  // The phone is tall, so that it won't scroll.
+  tab.resize(width, height)
   for name in ["Stair", "Pillar a", "Well", "Yew", "Dovecote"] {
     at = drop_thread(tab, "{name}, 1816", "{name.cut(' ').0}, 1908")
     glass = tab.bounding_box(css(".glass"))

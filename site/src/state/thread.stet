@@ -45,9 +45,15 @@ pub fn move(ring: FeatureId, event: PointerEvent) {
 pub fn lift(event: PointerEvent) {
   @pointers.lift(event)
   end = @free_end.take() else return
+  if not is_over_glass(event) { return }
   gaps = game.marks_below.map(mark => (mark - end).length())
   nearest = gaps.find_where(gap => gaps.all(other => gap <= other)) else return
   if gaps[nearest] * camera.zoom <= reach { game.pin_to(nearest) }
+}
+
+fn is_over_glass(event: PointerEvent) -> Bool {
+  box = page.rect("#glass") else panic("a ring is drawn on the glass")
+  0.0 <= event.client_x - box.x <= box.width and 0.0 <= event.client_y - box.y <= box.height
 }
 
 pub fn cancel(event: PointerEvent) {

@@ -18,7 +18,7 @@ pub view LightTable() {
   is_drilling = game.stage == :drilling
   can_move = not is_drilling and game.freedom != :fixed
 
-  <div class="glass">
+  <div id="glass" class="glass">
     <div
       class="surface"
       style.--zoom={if is_drilling { drilling_zoom } else { camera.zoom }}
