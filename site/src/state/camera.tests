@@ -1,7 +1,7 @@
 import json
 import random
 import test_tabs { BoundingBox, BrowserTab, css, open_tab, wait }
-import ../answers { careless_work }
+import ../answers { careless_work, true_pins }
 import ../builder/builder { build }
 import ../playing { drag, pin_namesakes, placing }
 import ../rules/plan { old_eras }
@@ -23,15 +23,18 @@ test "rings that swing past the edge of the table are brought back into view" {
 
 fn middle(box: BoundingBox) -> Point { point(box.x + box.width / 2.0, box.y + box.height / 2.0) }
 
+fn holds(outer: BoundingBox, inner: BoundingBox) -> Bool {
+  outer.x <= inner.x <= outer.x + outer.width - inner.width
+    and outer.y <= inner.y <= outer.y + outer.height - inner.height
+}
+
 // Counts the rings that are wholly on the glass, with no other ring over their middles.
 fn count_in_reach(tab: BrowserTab, selector: Str) -> Int {
   glass = tab.bounding_box(css(".glass"))
   rings = tab.bounding_boxes(css(selector))
   rings.count(ring => {
     over_it = rings.count(other => (middle(other) - middle(ring)).length() <= other.width / 2.0)
-    over_it == 1
-      and glass.x <= ring.x <= glass.x + glass.width - ring.width
-      and glass.y <= ring.y <= glass.y + glass.height - ring.height
+    over_it == 1 and holds(glass, ring)
   })
 }
 
@@ -180,4 +183,34 @@ test "after careless play, every ring and target is in reach on a wide screen an
       expect count_in_reach(tab, ".target") == 7
     }
   }
+}
+
+fn shows_flag(tab: BrowserTab) -> Bool {
+  flag = tab.bounding_box(css(".flag"))
+  holds(tab.bounding_box(css(".glass")), flag)
+    and not flag.overlaps(tab.bounding_box(css(".light-count")))
+}
+
+test "on a phone, the flag on the first house's sundial can be read to its end" {
+  tab = open_tab("/")
+  tab.set_reduced_motion(true)
+  pin_namesakes(tab, ["Stair", "Pillar", "Sundial", "Well", "Dovecote"])
+  tab.resize(320, 640)
+  expect shows_flag(tab)
+}
+
+test "the flag stays in view when false pins shrink a sheet, and the view closes in on it" {
+  tab = open_tab("/?house=42")
+  tab.set_reduced_motion(true)
+  for pin in true_pins(build(42), :edwardian) {
+    click_each(tab, [
+      css("#ring-{pin.above}"),
+      "{build(42).sheet(:today).name_of(pin.below)}, 2027",
+    ])
+  }
+
+  tab.click(css("#tab-1816"))
+  click_each(tab, ["Pond, 1816", "Pond, 1908", "Well a, 1816", "Well, 1908"])
+  click_each(tab, ["Pillar, 1816", "Pillar, 1908"])
+  expect shows_flag(tab)
 }
