@@ -164,7 +164,7 @@ test "a thread whose sheet is put away doesn't go on holding the view" {
   expect count_in_reach(tab, ".target") == 7 and tab.count(css(".thread")) == 0
 }
 
-test "after careless play, every ring and target is in reach on a wide screen and a phone" {
+test "after careless play, every ring, target and flag is in view on a wide screen and a phone" {
   set_time_limit(300s)
   number = each(3, 17, 30, 52, 60)
   puzzle = build(number)
@@ -178,9 +178,10 @@ test "after careless play, every ring and target is in reach on a wide screen an
     for era in old_eras {
       tab.click(css("#tab-{era.year}"))
       expect tab.count(css(".pin")) == work.on(era).pins.all.size
-      expect count_in_reach(tab, ".ring") == 7
+      is_loose = work.on(era).pins.all.is_empty()
+      expect count_in_reach(tab, ".ring") == 7 and (is_loose or shows_flag(tab))
       tab.click(css("#ring-{rng.below(7)}"))
-      expect count_in_reach(tab, ".target") == 7
+      expect count_in_reach(tab, ".target") == 7 and (is_loose or shows_flag(tab))
     }
   }
 }
