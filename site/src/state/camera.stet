@@ -1,5 +1,6 @@
 // The view slides and zooms when it has to, so that whatever can be chosen stays within reach.
 import ../rules/frame { Frame, Ring, whole_table }
+import ../rules/pose { Point }
 import ../rules/stack { table_top }
 import ./game
 import ./hand
@@ -21,6 +22,15 @@ pub live zoom = table_top.size().x / @seen.size().x
 
 // This is how far the view's middle is from the table's, in widths of the table.
 pub live pan = (@seen.middle() - table_top.middle()) / table_top.size().x
+
+// This runs from 0 to 1, across and down the view.
+pub fn place_of(at: Point) -> Point { (at - @seen.low) / @seen.size() }
+
+// The margin is room for a pin's head, and is a little less than a frame gives its rings.
+pub fn shows(at: Point) -> Bool {
+  place = place_of(at)
+  0.04 <= place.x <= 0.96 and 0.05 <= place.y <= 0.95
+}
 
 // It waits for the hand to let go, or the table would shift under the pointer.
 task follow {

@@ -65,5 +65,12 @@
   background: inherit;
 }
 
+.flag.leftward { left: auto; right: -1px; border-radius: 4px 0 0 4px }
+.flag.leftward::before { left: auto; right: 0 }
+
+/* It hangs low enough to clear a ring's label. */
+.flag.hanging { bottom: auto; top: calc(var(--ring-size) / 2 + 1.4rem) }
+.flag.hanging::before { top: auto; bottom: 100%; height: calc(var(--ring-size) / 2 + .8rem) }
+
 @keyframes beckon { from { opacity: 0 } }
 @keyframes push-in { from { scale: 2.4; opacity: 0 } }

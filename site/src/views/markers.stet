@@ -4,6 +4,7 @@ import ../rules/fit { strain_of }
 import ../rules/plan { FeatureId }
 import ../rules/pose { Point }
 import ../rules/stack { table_top }
+import ../state/camera
 import ../state/game
 import ../state/thread
 import ../words { length_text }
@@ -18,7 +19,10 @@ pub view Markers() {
     }
   }
   for i, pin in game.work.pins.all key pin.below {
-    <Anchor at={game.marks_below[pin.below]}><PinHead index={i}/></Anchor>
+    // The view may have left one end of a pin behind, but never both.
+    below = game.marks_below[pin.below]
+    at = if camera.shows(below) { below } else { game.marks_above[pin.above] }
+    <Anchor at={at}><PinHead index={i} place={camera.place_of(at)}/></Anchor>
   }
 }
 
@@ -64,12 +68,18 @@ view Target(id: FeatureId, picked: FeatureId) {
   </button>
 }
 
-view PinHead(index: Int) {
+// Near an edge of the view, the flag flies away from it.
+view PinHead(index: Int, place: Point) {
   error = game.top_layer.fit.errors_mm.get(index) else return
 
   <span class="head {strain_of(error).name}" aria-hidden="true">"{index + 1}"</span>
   if game.top_layer.fit.flagged == index {
-    <span class="flag {strain_of(error).name}" aria-hidden="true">
+    <span
+      class="flag {strain_of(error).name}"
+      class.leftward={place.x > 0.7}
+      class.hanging={place.y < 0.25}
+      aria-hidden="true"
+    >
       <Icon name={icons.flag}/>{length_text(error)}
     </span>
   }
