@@ -47,6 +47,19 @@ test "a tie that falls on half a millimeter still flags the newer pin" {
   expect tab.texts(css(".flagged .ends")) == ["Well a → Well b"]
 }
 
+test "pins that disagree by just over 15 cm don't read as 15 cm" {
+  tab = open_tab("/?house=11")
+  tab.click(css("#tab-1611"))
+  for (above, below) in [("Yew c", "Yew a"), ("Chimney", "Chimney")] {
+    tab.click("{above}, 1611")
+    tab.click("{below}, 1724")
+    wait(1s)
+  }
+
+  expect tab.texts(css("#tab-1611 small")) == ["Pins disagree"]
+  expect tab.count(css(".error")) == 2 and not tab.texts(css(".error")).has("15 cm")
+}
+
 test "half a pin is dropped by Escape, by a second click, or by changing sheets" {
   tab = open_tab("/")
   tab.click("Well, 1908")
