@@ -103,3 +103,11 @@ pub fn archive_notes(sheet: Sheet, beneath: Sheet) -> List<Text> {
 }
 
 expect [4, 5, 1424].map(length_text) == ["0 cm", "1 cm", "142 cm"]
+
+test "the figure that's shown for an error is near it, and would get the same verdict" {
+  for error in 0..=3000 {
+    centimeters = length_text(error).cut(' ').0.to_float() else panic("it begins with a number")
+    shown = (centimeters * 10.0).round().to_int_clamped()
+    expect (shown - error).abs() <= 5 and strain_of(shown) == strain_of(error)
+  }
+}
