@@ -13,7 +13,12 @@ pub fn house_name(number: HouseNumber) -> Text {
   "{places[(number - 1) % places.size]} {dwellings[(number - 1) % dwellings.size]}"
 }
 
-pub fn length_text(millimeters: Int) -> Text { "{(millimeters + 5) / 10} cm" }
+// This is to the centimeter, unless rounding would put a pin on the wrong side of a limit.
+pub fn length_text(millimeters: Int) -> Text {
+  rounded = (millimeters + 5) / 10
+  if strain_of(rounded * 10) == strain_of(millimeters) { return "{rounded} cm" }
+  "{millimeters / 10}.{millimeters % 10} cm"
+}
 
 pub table Standing | label: Str {
   loose            | "Loose"
