@@ -70,6 +70,16 @@ pub fn square(cell: Cell) -> Rect {
   Rect { left, top, right: left + cell_size, bottom: top + cell_size }
 }
 
+// The claims about the shaft all rely on `square`.
+pub proof fn cells_tile_the_grid(cell: Cell, other: Cell) {
+  claim square(cell).width() == 200 and square(cell).height() == 200
+  claim every spot: Spot {
+    if square(cell).has(spot) { grid.has(spot) }
+  }
+
+  claim cell == other or not square(cell).grown(-1).touches(square(other))
+}
+
 pub fn cell_under(at: Point) -> Cell? {
   column = try (at.x / F64(cell_size)).floor().to_int(0, columns - 1)
   row = try (at.y / F64(cell_size)).floor().to_int(0, rows - 1)

@@ -11,7 +11,9 @@ pub type House { pub readonly plans: List<Plan>, pub readonly shaft: Cell }
   }
   // Each old plan shares at least three different features with the next.
   claim every plan in @plans { plan.has_distinct_features() }
-  claim every i in 1..@plans.size { @plans[i].shared_with(@plans[i - 1]) >= 3 }
+  claim every i in 1..@plans.size {
+    @plans[i].features.count(feature => @plans[i - 1].features.has(feature)) >= 3
+  }
   // Exactly one cell is clear in all periods.
   claim every cell: Cell { is_clear(@plans, cell) == (cell == @shaft) }
 

@@ -29,6 +29,15 @@ pub Pins is Json
 
 fn are_apart(a: Pin, b: Pin) -> Bool { a.above != b.above and a.below != b.below }
 
+// This spells the rule out, since the type's claim and the code both rely on `are_apart`.
+pub proof fn no_feature_has_two_pins(pins: Pins) {
+  claim every i, pin in pins.all {
+    every j, other in pins.all {
+      i == j or (pin.above != other.above and pin.below != other.below)
+    }
+  }
+}
+
 pub fn Pins.new() -> Pins { Pins { all: [] } }
 
 // Returns false, and changes nothing, if the pin's features are of different kinds.

@@ -45,12 +45,8 @@ pub fn Progress.vetted(self, house: House) -> Progress {
 
 // Once a house is solved, nothing changes the holes and hints that it was solved with.
 spec fn keeps_the_score(earlier: Progress, later: Progress) -> Bool {
-  if earlier.is_solved {
-    later.is_solved and identical(later.drilled, earlier.drilled) and every era: Era {
-      later.on(era).has_read_archive == earlier.on(era).has_read_archive
-    }
-  } else {
-    true
+  later.is_solved and identical(later.drilled, earlier.drilled) and every era: Era {
+    later.on(era).has_read_archive == earlier.on(era).has_read_archive
   }
 }
 
@@ -68,9 +64,17 @@ pub fn Progress.make(edit self, house: House, era: Era, move: Move) {
     }
   }
 
+  // The pins do what was asked.
+  claim match move {
+    :pin(pin, _) => not pin.joins_alike(house, era) or @on(era).pins.all.last() == pin
+    :pull(pin, _) => not @on(era).pins.all.has(pin)
+    :start_again => @on(era).pins.all.is_empty()
+    :place(_) | :read_archive => identical(@on(era).pins, (old self).on(era).pins)
+  }
+
   claim every other: Era { other == era or identical(@on(other), (old self).on(other)) }
   claim identical(self, Progress { ..old self, sheets: @sheets })
-  claim keeps_the_score(old self, self)
+  claim if old @is_solved { keeps_the_score(old self, self) }
 
   is_in_play = not @is_solved
   edit work = @on(era)
@@ -94,7 +98,7 @@ pub fn Progress.drill(edit self, house: House, cell: Cell) {
   }
 
   claim identical(@sheets, old @sheets)
-  claim keeps_the_score(old self, self)
+  claim if old @is_solved { keeps_the_score(old self, self) }
 
   if @is_solved { return }
   @drilled.add(cell)
@@ -113,8 +117,15 @@ pub fn Progress.strikes(self, house: House) -> List<Strike> {
     @drilled.has(strike.cell) and house.drill(strike.cell) == strike.era
   }
 
+  // No hole is counted twice.
+  claim every i in 0..result.size {
+    every j in 0..i { result[i].cell != result[j].cell }
+  }
+
   var found = List<Strike>()
   for cell in @drilled {
+    invariant every strike in found { not _rest.has(strike.cell) }
+
     if house.drill(cell) is some(era) { found.push(Strike { cell, era }) }
   }
 
