@@ -8,6 +8,24 @@ light gets through the one cell where a shaft misses every wall. There are sixty
 
 It's written in Stet, whose pages are experimental. It has only been tried in Chromium.
 
+## Questions for the owner
+
+The brief doesn't settle these.
+
+- **Should the fit have limits on scale?** It stops at 50% and 250% of the plan beneath, which only
+  false pins reach. The hand and the dial measure on the table. So over a plan of the wrong size,
+  the dial can read 292%, and the sheet shrinks to 250% when it's down to one pin. A sheet whose
+  last pin is pulled also slides back onto the table. Measuring all of it on the plan beneath would
+  end that, but a loose sheet would then move whenever that plan did.
+- **Should the advice trust the flag among five or more pins?** It says to pull the flagged one,
+  which is a true pin in 189 of the 2,605 such sets. It could warn of that, as it does with fewer.
+- **Is a crowded table acceptable on a phone?** Labels, pins, the flag and the count of lit cells
+  can hide parts of rings and of each other, though they take no taps. Labels could be shown just
+  for the ring that's chosen.
+- **Should "Start this sheet again" ask first?** It pulls the sheet's pins at once, with no undo.
+- **Should the address always name the house?** One that doesn't opens the house that any tab last
+  opened, so a reload can change houses. Naming it would tie a bookmark to one house.
+
 ## How to play
 
 1. Choose a ringed feature on the top sheet, and then the same thing on the sheet beneath, or drag
@@ -25,14 +43,16 @@ to a house.
 | Rule | How it's known | What's only tested |
 |-|-|-|
 | Exactly one cell is clear of walls in all five periods. | Checked each time a house is built. It's proved that no `House` can exist without it, and that each year's sheet carries that year's plan. | Drawing the walls, and lighting the cells. |
-| Each old plan shares at least three different features with the next. | The same. | Counting the shared features, and placing them on the paper. |
-| If a sheet has any pins, one is flagged, and none has a larger error, to the millimeter. A tie flags the newest. | Proved. | Measuring and rounding an error, and drawing the flag. |
+| Each old plan shares at least three different features with the next. | The same. | Placing them on the paper, and that they can be told from false ones. |
+| If a sheet has any pins, one is flagged, and none has a larger error, to the millimeter. A tie flags the newest. | Proved. | Measuring and rounding an error, and drawing the flag where it can be seen. |
 | A sheet is settled just if it has three or more pins, all within 15 cm. | Proved. | Measuring an error, and showing the verdict. |
 | The fit only slides, turns and scales evenly. | A `Pose` can't say anything else. | That applying one keeps shapes. |
-| With two or more pins, the fit's scale is from 50% to 250%. With fewer, the fit leaves the scale alone, and the hand has the same limits. | Proved. | Converting between the plan beneath and the table. |
+| With two or more pins, the fit's scale is from 50% to 250%. With fewer, the fit leaves the scale alone. | Proved. | That the hand has the same limits, and that a sheet is drawn where its fit puts it. |
 | The drill goes through the clear cell and no other, and no point of that cell is in a wall. Anywhere else, a wall of the year that's named lies in the cell, and no newer wall does. | Proved, as far as the list of wrong holes. | Turning a click into a cell, and wording the list. |
-| Between two sheets no feature has two pins, and a new pin displaces only those in its features. | Proved. Saved pins are checked as they're read. | |
-| A pin is accepted just if it joins two features of one kind. | Proved. Saved work is vetted as it's read, which is proved to drop the unlike pins and nothing else. | That the page shows only vetted work. |
+| Between two sheets no feature has two pins, and a new pin displaces only those in its features. | Proved. Saved pins are checked as they're read. | That a saved house which fails the check is the only one lost. |
+| A pin is accepted just if it joins two features of one kind. | Proved. Saved work that can be read is vetted, which is proved to drop the unlike pins and nothing else. | That the page shows only vetted work. |
+| A move loses a pin only by pulling it, taking its place or starting its sheet again. | Proved. | That it's made on the newest saved work, even in a tab that missed another's. |
+| Once a house is solved, no move or hole changes its holes and hints. | Proved. | Counting the hints, and wording the verdict. |
 | The view holds all seven rings of the top sheet or, once one is chosen, all seven beneath. No ring covers the middle of another of its seven, if any view could manage that. | Proved of the frame that's chosen. | Giving it the right rings, and turning it into pixels. |
 
 These are tested for every one of the sixty houses, and not proved:
@@ -42,13 +62,14 @@ These are tested for every one of the sixty houses, and not proved:
 - Without any one of the old plans, more than one cell would look clear.
 - A set of pins settles a sheet just if there are three or more and all are true. Four settled
   sheets light the shaft's cell and no other.
-- With four true pins and one false, the flag is on the false one. With fewer true pins it can be
-  on a true one, and the 1611 plan has only three. Any two pins tie, and the newer is flagged.
+- With four true pins and one false, the flag is on the false one. With fewer true pins or more
+  false ones it can be on a true one, and the 1611 plan has only three. Any two pins tie, and the
+  newer is flagged.
 - In 300 games of careless pins and moves, some view always keeps the rings apart.
 
 That the fit has the least squared error is tested on generated pins. Page tests cover the gestures,
 the figures and drawings that are shown, saving, a game saved by the first version, a phone's layout,
-and the rings' reach on screens as narrow as 320 pixels.
+and that the rings and the flag are in view on screens as narrow as 320 pixels.
 
     stet prove --thorough && stet test --thorough --scripts
 
@@ -58,9 +79,13 @@ and the rings' reach on screens as narrow as 320 pixels.
 - A pin joins two features of one kind. A well can't be pinned to a chimney, and a saved pin like
   that is dropped without a word.
 - If errors tie, the newest pin gets the flag. A lone pin is flagged too, at 0 cm.
+- An error is shown to the centimeter, or to the millimeter if it's only just over a limit.
+- A pin's head and flag sit on the feature beneath, or on its ring if the view has left that behind.
 - The fit keeps a sheet between 50% and 250% of its paper size, measured on the plan beneath. Until
-  there are two pins the hand sets the size, within the same limits measured on the table. The dial
-  measures on the table, so it can read outside them if the plan beneath is itself the wrong size.
+  there are two pins the hand sets the size, within the same limits measured on the table.
+- A thread that's let go off the glass makes no pin.
+- A saved house that can't be read starts again without a word, and the others are kept. The old
+  text is copied to the storage key `houses.unread` at the next move.
 - The view slides and zooms by itself, once the pointer lets go. If showing both sheets would crowd
   the rings, it closes in on those that can be chosen.
 - You may drill at any time. Wrong holes and hints are counted, and cost nothing else. Once the
