@@ -1,13 +1,20 @@
 // Steps that page tests share.
-import test_tabs { BrowserTab, css, wait }
+import test_tabs { BoundingBox, BrowserTab, css, wait }
 import ./answers { true_pins }
 import ./builder/builder { HouseNumber, build }
-import ./rules/plan { old_eras }
-import ./rules/pose { Point }
+import ./rules/plan { Era, old_eras }
+import ./rules/pose { Point, point }
 
 pub const light_table = css("#table")
 
 pub fn placing(tab: BrowserTab) -> Text? { tab.attribute(css(".sheet.top"), "transform") }
+
+pub fn middle(box: BoundingBox) -> Point { point(box.x + box.width / 2.0, box.y + box.height / 2.0) }
+
+pub fn holds(outer: BoundingBox, inner: BoundingBox) -> Bool {
+  outer.x <= inner.x <= outer.x + outer.width - inner.width
+    and outer.y <= inner.y <= outer.y + outer.height - inner.height
+}
 
 pub fn drag(tab: BrowserTab, from: Point, to: Point) {
   tab.point_at(light_table, from.x, from.y)
@@ -26,11 +33,20 @@ pub fn pin_namesakes(tab: BrowserTab, names: [Str]) {
   }
 }
 
-// Pins every sheet truly, and follows the page's own buttons as far as the drilling.
-pub fn align_all(tab: BrowserTab, number: HouseNumber) {
+// Each pair names a feature of the top sheet, which is that of `era`, and then one beneath.
+pub fn pin_pairs(tab: BrowserTab, era: Era, pairs: [(Str, Str)]) {
+  for (above, below) in pairs {
+    tab.click("{above}, {era.year}")
+    tab.click("{below}, {era.later().year}")
+    wait(1s)
+  }
+}
+
+// Pins these sheets truly, and follows the page's own button after each, which ends at the drilling.
+pub fn align_all(tab: BrowserTab, number: HouseNumber, eras: [Era] = old_eras) {
   tab.set_reduced_motion(true)
   puzzle = build(number)
-  for era in old_eras {
+  for era in eras {
     for pin in true_pins(puzzle, era) {
       tab.click("{puzzle.sheet(era).name_of(pin.above)}, {era.year}")
       tab.click("{puzzle.sheet(era.later()).name_of(pin.below)}, {era.later().year}")

@@ -1,9 +1,9 @@
 import json
 import random
-import test_tabs { BoundingBox, BrowserTab, css, open_tab, wait }
+import test_tabs { BrowserTab, css, open_tab, wait }
 import ../answers { careless_work, true_pins }
 import ../builder/builder { build }
-import ../playing { drag, pin_namesakes, placing }
+import ../playing { drag, holds, middle, pin_namesakes, placing }
 import ../rules/plan { old_eras }
 import ../rules/pose { Point, origin, point }
 
@@ -19,13 +19,6 @@ test "rings that swing past the edge of the table are brought back into view" {
   rings = tab.bounding_boxes(css(".ring"))
   expect rings.size == 7 and rings.all(ring => ring.x + ring.width < glass.x + glass.width)
   pin_namesakes(tab, ["Pillar"])
-}
-
-fn middle(box: BoundingBox) -> Point { point(box.x + box.width / 2.0, box.y + box.height / 2.0) }
-
-fn holds(outer: BoundingBox, inner: BoundingBox) -> Bool {
-  outer.x <= inner.x <= outer.x + outer.width - inner.width
-    and outer.y <= inner.y <= outer.y + outer.height - inner.height
 }
 
 // Counts the rings that are wholly on the glass, with no other ring over their middles.
