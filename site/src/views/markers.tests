@@ -1,5 +1,12 @@
+import json
+import random
 import test_tabs { BoundingBox, BrowserTab, css, open_tab, wait }
-import ../playing { align_all, holds, pin_pairs }
+import ../answers { careless_work }
+import ../builder/builder { build }
+import ../playing { align_all, holds, light_table, middle, pin_pairs }
+import ../rules/plan { old_eras }
+import ../rules/pose { point }
+import ../rules/sheet { Sheet }
 
 with test_tabs
 
@@ -26,7 +33,7 @@ test "on a small phone no name hides another, and Tab shows each in turn" {
   tab.click(css("#tab-1611"))
   wait(1s)
   expect_names_apart_on_the_glass(tab)
-  tab.focus(css("#table"))
+  tab.focus(light_table)
   for name in ["Chimney", "Pillar", "Oven", "Trapdoor a", "Trapdoor b", "Yew", "Pond"] {
     tab.press("tab")
     expect tab.is_focused("{name}, 1611") and tab.texts(any_name).has(name)
@@ -49,4 +56,71 @@ test "on a wide screen, the first house shows all seven names" {
   tab = open_tab("/")
   tab.resize(1280, 800)
   expect tab.texts(any_name) == ["Stair", "Pillar", "Well", "Yew", "Dovecote", "Sundial", "Pond"]
+}
+
+// These are the spaces below, above and beside a ring that would hold a name with a little to
+// spare.
+fn spaces_for(name: BoundingBox, ring: BoundingBox) -> List<BoundingBox> {
+  size = point(name.width, name.height) + 6.0
+  reach = (size + ring.width) / 2.0 - 1.0
+  [point(0.0, 1.0), point(0.0, -1.0), point(1.0, 0.0), point(-1.0, 0.0)].map(way => {
+    corner = middle(ring) + way * reach - size / 2.0
+    BoundingBox { x: corner.x, y: corner.y, width: size.x, height: size.y }
+  })
+}
+
+// `rings` selects the seven that can be chosen, and `labels` are what a screen reader calls them.
+fn expect_readable_names(tab: BrowserTab, rings: Str, labels: [Text]) {
+  tab.hover("How to play")
+  tab.focus(light_table)
+  expect_names_apart_on_the_glass(tab)
+  (glass, fixed) = (tab.bounding_box(css(".glass")), fixtures(tab))
+  expect boxes(tab, css("{rings} span")).all(name => not fixed.any(other => other.overlaps(name)))
+  (taken, shown) = (fixed + boxes(tab, any_name), tab.texts(css("{rings} span")))
+
+  for label in labels {
+    name = label.cut(',').0
+    if shown.has(name) { continue }
+
+    // A name that's left out had no room, and it shows for the keyboard or the pointer.
+    own_name = css("[aria-label='{label}'] span")
+    tab.press_in(label, "shift")
+    expect tab.texts(own_name) == [name]
+    expect_names_apart_on_the_glass(tab)
+    for space in spaces_for(tab.bounding_box(own_name), tab.bounding_box(label)) {
+      expect not holds(glass, space) or taken.any(other => other.overlaps(space))
+    }
+
+    tab.focus(light_table)
+    tab.hover(label)
+    expect tab.texts(own_name) == [name]
+    expect_names_apart_on_the_glass(tab)
+    tab.hover("How to play")
+  }
+}
+
+fn labels_of(sheet: Sheet) -> List<Text> {
+  List.filled_by(7, id => "{sheet.name_of(id)}, {sheet.era.year}")
+}
+
+test "after careless play, each name above or beneath is whole, or else had no room" {
+  set_time_limit(300s)
+  number = each(3, 17, 30, 42, 52)
+  puzzle = build(number)
+  var rng = random.new(number)
+  tab = open_tab("/?house={number}")
+  tab.set_reduced_motion(true)
+  for (width, height) in [(320, 700), (740, 360), (1280, 800)] {
+    tab.store(:local, "houses", "[[{number},{json.encode(careless_work(edit rng, puzzle))}]]")
+    tab.resize(width, height)
+    for era in old_eras {
+      (above, below) = (labels_of(puzzle.sheet(era)), labels_of(puzzle.sheet(era.later())))
+      tab.click(css("#tab-{era.year}"))
+      expect_readable_names(tab, ".ring", above)
+      chosen = above[rng.below(7)]
+      tab.click(chosen)
+      expect_readable_names(tab, ".target", below)
+      expect tab.texts(css("[aria-pressed=true] span")) == [chosen.cut(',').0]
+    }
+  }
 }
