@@ -19,9 +19,6 @@ The brief doesn't settle these.
   end that, but a loose sheet would then move whenever that plan did.
 - **Should the advice trust the flag among five or more pins?** It says to pull the flagged one,
   which is a true pin in 189 of the 2,605 such sets. It could warn of that, as it does with fewer.
-- **Is a crowded table acceptable on a phone?** Labels, pins, the flag and the count of lit cells
-  can hide parts of rings and of each other, though they take no taps. Labels could be shown just
-  for the ring that's chosen.
 - **Should "Start this sheet again" ask first?** It pulls the sheet's pins at once, with no undo.
 - **Should the address always name the house?** One that doesn't opens the house that any tab last
   opened, so a reload can change houses. Naming it would tie a bookmark to one house.
@@ -54,6 +51,7 @@ to a house.
 | A move loses a pin only by pulling it, taking its place or starting its sheet again. | Proved. | That it's made on the newest saved work, even in a tab that missed another's. |
 | Once a house is solved, no move or hole changes its holes and hints. | Proved. | Counting the hints, and wording the verdict. |
 | The view holds all seven rings of the top sheet or, once one is chosen, all seven beneath. No ring covers the middle of another of its seven, if any view could manage that. | Proved of the frame that's chosen. | Giving it the right rings, and turning it into pixels. |
+| A name that's shown is wholly on the glass, and touches no other. It's below, above or beside its ring, clear of the pins' heads, the flag and the count of lit cells, and is left out only if none of those places has room. A ring that's chosen, pointed at or reached by the keyboard may put its name elsewhere, and over those three. | Proved of the places that are chosen. | Measuring the page, and drawing each name in its place once the sheet and the view are at rest. That such a ring always shows its name, and that a screen reader hears every name. |
 
 These are tested for every one of the sixty houses, and not proved:
 
@@ -69,7 +67,8 @@ These are tested for every one of the sixty houses, and not proved:
 
 That the fit has the least squared error is tested on generated pins. Page tests cover the gestures,
 the figures and drawings that are shown, saving, a game saved by the first version, a phone's layout,
-and that the rings and the flag are in view on screens as narrow as 320 pixels.
+and that the rings, their names and the flag are in view on screens as narrow as 320 pixels. The page
+measures its names, so the page tests all need Chromium.
 
     stet prove --thorough && stet test --thorough --scripts
 
@@ -81,6 +80,11 @@ and that the rings and the flag are in view on screens as narrow as 320 pixels.
 - If errors tie, the newest pin gets the flag. A lone pin is flagged too, at 0 cm.
 - An error is shown to the centimeter, or to the millimeter if it's only just over a limit.
 - A pin's head and flag sit on the feature beneath, or on its ring if the view has left that behind.
+- A name takes the side that hides least of the other rings. It takes no taps, so a ring under it can
+  still be chosen. The flag is never left out.
+- The name of a ring that's chosen, pointed at or reached by the keyboard is drawn on top, and other
+  names make way for it. If the view has left that ring behind, its name waits at the edge of the
+  glass. A thread points at the ring that it would be tied to.
 - The fit keeps a sheet between 50% and 250% of its paper size, measured on the plan beneath. Until
   there are two pins the hand sets the size, within the same limits measured on the table.
 - A thread that's let go off the glass makes no pin.
@@ -106,3 +110,4 @@ It uses Stet's look, tabs, dialog, toasts, icons and extra/gestures. It leaves t
 - **extra/undo,** because pulling a pin undoes it, and a hole shouldn't be undone.
 - **widgets/shortcuts** and **tooltips,** because the few keys belong to the focused control, and
   the controls carry their own labels.
+- **widgets/floating,** because it keeps one box in the window, and names have to avoid each other.

@@ -9,7 +9,9 @@ pub const light_table = css("#table")
 
 pub fn placing(tab: BrowserTab) -> Text? { tab.attribute(css(".sheet.top"), "transform") }
 
-pub fn middle(box: BoundingBox) -> Point { point(box.x + box.width / 2.0, box.y + box.height / 2.0) }
+pub fn middle(box: BoundingBox) -> Point {
+  point(box.x + box.width / 2.0, box.y + box.height / 2.0)
+}
 
 pub fn holds(outer: BoundingBox, inner: BoundingBox) -> Bool {
   outer.x <= inner.x <= outer.x + outer.width - inner.width
@@ -26,15 +28,12 @@ pub fn drag(tab: BrowserTab, from: Point, to: Point) {
 // Pins each of these features of 1908 to its namesake of 2027. At the first house, the stair,
 // pillar, well and dovecote are true, and the sundial was moved.
 pub fn pin_namesakes(tab: BrowserTab, names: [Str]) {
-  for name in names {
-    tab.click("{name}, 1908")
-    tab.click("{name}, 2027")
-    wait(1s)
-  }
+  pin_pairs(tab, :edwardian, names.map(name => (name, name)))
 }
 
 // Each pair names a feature of the top sheet, which is that of `era`, and then one beneath.
 pub fn pin_pairs(tab: BrowserTab, era: Era, pairs: [(Str, Str)]) {
+  tab.set_frame_rate(5)  // Chromium is slow to draw each frame of the sheet's glide.
   for (above, below) in pairs {
     tab.click("{above}, {era.year}")
     tab.click("{below}, {era.later().year}")
@@ -42,7 +41,8 @@ pub fn pin_pairs(tab: BrowserTab, era: Era, pairs: [(Str, Str)]) {
   }
 }
 
-// Pins these sheets truly, and follows the page's own button after each, which ends at the drilling.
+// Pins these sheets truly, and follows the page's own button after each, which ends at the
+// drilling.
 pub fn align_all(tab: BrowserTab, number: HouseNumber, eras: [Era] = old_eras) {
   tab.set_reduced_motion(true)
   puzzle = build(number)

@@ -104,6 +104,19 @@ fn Scene.insist(self, label: Label, places: [Rect?]) -> Rect? {
 
 // These are below the ring, above it, and to its right and left. A tie goes to the first.
 fn Label.sides(self) -> List<Rect> {
+  claim result.size == 4
+  claim result[0].top == @ring.bottom + 1 and result[1].bottom == @ring.top - 1
+  claim result[2].left == @ring.right + 1 and result[3].right == @ring.left - 1
+
+  // Each is centered on its side, to within a pixel.
+  claim every side in result[..2] {
+    (side.left + side.right - @ring.left - @ring.right).abs() <= 2
+  }
+
+  claim every side in result[2..] {
+    (side.top + side.bottom - @ring.top - @ring.bottom).abs() <= 2
+  }
+
   (left, top) = (@ring.middle().x - @width / 2, @ring.middle().y - @height / 2)
   [
     @at(left, @ring.bottom + 1),

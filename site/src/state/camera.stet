@@ -1,5 +1,6 @@
 // The view slides and zooms when it has to, so that whatever can be chosen stays within reach.
 import ../rules/frame { Frame, Ring, whole_table }
+import ../rules/pins { Pin }
 import ../rules/pose { Point }
 import ../rules/stack { table_top }
 import ./game
@@ -27,9 +28,15 @@ pub live pan = (@seen.middle() - table_top.middle()) / table_top.size().x
 pub fn place_of(at: Point) -> Point { (at - @seen.low) / @seen.size() }
 
 // The margin is room for a pin's head, and is a little less than a frame gives its rings.
-pub fn shows(at: Point) -> Bool {
+fn shows(at: Point) -> Bool {
   place = place_of(at)
   0.04 <= place.x <= 0.96 and 0.05 <= place.y <= 0.95
+}
+
+// The view may have left one end of a pin behind, but never both.
+pub fn head_of(pin: Pin) -> Point {
+  lower = game.marks_below[pin.below]
+  if shows(lower) { lower } else { game.marks_above[pin.above] }
 }
 
 // It waits for the hand to let go, or the table would shift under the pointer.

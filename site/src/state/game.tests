@@ -1,6 +1,6 @@
 // The fits here were worked out apart from the page, by least squares over complex numbers.
 import test_tabs { css, open_tab, wait }
-import ../playing { pin_namesakes, placing }
+import ../playing { pin_namesakes, pin_pairs, placing }
 
 with test_tabs
 
@@ -37,12 +37,7 @@ test "of two pins that tie, the flag is on whichever was pushed in last" {
 test "a tie that falls on half a millimeter still flags the newer pin" {
   tab = open_tab("/?house=36")
   tab.click(css("#tab-1611"))
-  for (above, below) in [("Dovecote b", "Dovecote"), ("Well a", "Well b")] {
-    tab.click("{above}, 1611")
-    tab.click("{below}, 1724")
-    wait(1s)
-  }
-
+  pin_pairs(tab, :jacobean, [("Dovecote b", "Dovecote"), ("Well a", "Well b")])
   expect tab.texts(css(".error")) == ["341 cm", "341 cm"]
   expect tab.texts(css(".flagged .ends")) == ["Well a → Well b"]
 }
@@ -50,12 +45,7 @@ test "a tie that falls on half a millimeter still flags the newer pin" {
 test "pins that disagree by just over 15 cm don't read as 15 cm" {
   tab = open_tab("/?house=11")
   tab.click(css("#tab-1611"))
-  for (above, below) in [("Yew c", "Yew a"), ("Chimney", "Chimney")] {
-    tab.click("{above}, 1611")
-    tab.click("{below}, 1724")
-    wait(1s)
-  }
-
+  pin_pairs(tab, :jacobean, [("Yew c", "Yew a"), ("Chimney", "Chimney")])
   expect tab.texts(css("#tab-1611 small")) == ["Pins disagree"]
   expect tab.count(css(".error")) == 2 and not tab.texts(css(".error")).has("15 cm")
 }

@@ -18,6 +18,9 @@ var was_dragged = false
 // This is where the thread's free end is, while it's being dragged.
 pub var free_end: Point? = none
 
+// This is the feature beneath that the free end has reached.
+pub live target = if @free_end is some(end) { feature_near(end) } else { none }
+
 // A thread belongs to the sheet that it began on.
 task let_go {
   restart on saves.number, game.stage
@@ -45,10 +48,13 @@ pub fn move(ring: FeatureId, event: PointerEvent) {
 pub fn lift(event: PointerEvent) {
   @pointers.lift(event)
   end = @free_end.take() else return
-  if not is_over_glass(event) { return }
+  if is_over_glass(event) and feature_near(end) is some(feature) { game.pin_to(feature) }
+}
+
+fn feature_near(end: Point) -> FeatureId? {
   gaps = game.marks_below.map(mark => (mark - end).length())
-  nearest = gaps.find_where(gap => gaps.all(other => gap <= other)) else return
-  if gaps[nearest] * camera.zoom <= reach { game.pin_to(nearest) }
+  nearest = try gaps.find_where(gap => gaps.all(other => gap <= other))
+  if gaps[nearest] * camera.zoom <= reach { nearest } else { none }
 }
 
 fn is_over_glass(event: PointerEvent) -> Bool {

@@ -1,6 +1,7 @@
 .glass {
   position: relative;
   container-type: size;
+  isolation: isolate;
   overflow: clip;
   border-radius: 10px;
   background: radial-gradient(ellipse at 48% 45%, #fffdf4 25%, #efe6cd 70%, #cfc09b);
@@ -8,18 +9,19 @@
   user-select: none;
 }
 
-/* This has the shape of `table_top`, and at a zoom of 1 is as large as the glass allows. */
+/* This has the shape of `table_top`, and at a zoom of 1 is as large as the glass allows.
+   It isn't translated, since the names in it could then never lie over the count of lit cells. */
 .surface {
   position: absolute;
-  top: 50%;
-  left: 50%;
   --width: calc(min(100cqw, 100cqh * 3200 / 2320) * var(--zoom));
+  --height: calc(var(--width) * 2320 / 3200);
+  top: calc(50% - var(--height) / 2 - var(--width) * var(--pan-y));
+  left: calc(50% - var(--width) / 2 - var(--width) * var(--pan-x));
   width: var(--width);
-  translate: calc(-50% - var(--width) * var(--pan-x)) calc(-50% - var(--width) * var(--pan-y));
-  transition: width .6s, translate .6s;
+  transition: top .6s, left .6s, width .6s;
 }
 
-svg { display: block; width: 100%; overflow: visible; outline: none }
+svg { display: block; width: 100%; overflow: visible; outline: none; isolation: isolate }
 .glass:has(svg:focus-visible) { outline: 2px solid var(--gold); outline-offset: 5px }
 
 /* A finger scrolls the page unless there's a sheet that it could move. */
@@ -44,7 +46,11 @@ svg { display: block; width: 100%; overflow: visible; outline: none }
 }
 
 /* For drilling, every century's walls show equally. */
-.drilling { translate: -46.5% -48%; cursor: crosshair }
+.drilling {
+  top: calc(50% - var(--height) * .48);
+  left: calc(50% - var(--width) * .465);
+  cursor: crosshair;
+}
 
 .drilling .sheet {
   mix-blend-mode: multiply;

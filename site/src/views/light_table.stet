@@ -1,4 +1,5 @@
 // The light table, with the sheets stacked on it.
+import browser
 import ../art/paths { spring, transform, xy }
 import ../rules/fit { strain_of }
 import ../rules/plan { Era }
@@ -6,6 +7,7 @@ import ../rules/stack { table_top }
 import ../state/camera
 import ../state/game
 import ../state/hand
+import ../state/names
 import ../state/thread
 import ./drawing { Drawing }
 import ./grid { DrillMarks, Grid }
@@ -18,7 +20,7 @@ pub view LightTable() {
   is_drilling = game.stage == :drilling
   can_move = not is_drilling and game.freedom != :fixed
 
-  <div id="glass" class="glass">
+  <div id="glass" class="glass" on.mount={names.measure(:glass, element)}>
     <div
       class="surface"
       style.--zoom={if is_drilling { drilling_zoom } else { camera.zoom }}
@@ -59,7 +61,9 @@ pub view LightTable() {
       </svg>
       if not is_drilling { <Markers/> }
     </div>
-    <p class="light-count">"Light gets through {game.lit.size.with_noun("cell", "cells")}"</p>
+    <p class="light-count" on.mount={names.measure(:light_count, element)}>
+      "Light gets through {game.lit.size.with_noun("cell", "cells")}"
+    </p>
   </div>
 }
 

@@ -1,7 +1,9 @@
 .anchor { position: absolute; --ring-size: clamp(1.5rem, 5cqmin, 2.9rem) }
-.ring, .head { position: absolute; translate: -50% -50% }
 
+/* It's centered by its margin and not translated, so that its name can lie over the other rings. */
 .ring {
+  position: absolute;
+  margin: calc(var(--ring-size) / -2);
   width: var(--ring-size);
   height: var(--ring-size);
   min-height: 0;
@@ -25,9 +27,9 @@
 
 .ring span {
   position: absolute;
-  top: calc(100% + 2px);
+  top: 50%;
   left: 50%;
-  translate: -50%;
+  z-index: 1;
   padding: 0 .45em;
   border-radius: 1em;
   background: var(--ink);
@@ -37,7 +39,10 @@
   pointer-events: none;
 }
 
-.head { pointer-events: none; animation: push-in .25s }
+/* It keeps its size, which is needed to find it a place. */
+.left-out { visibility: hidden }
+
+.head { position: absolute; translate: -50% -50%; pointer-events: none; animation: push-in .25s }
 
 .flag {
   position: absolute;

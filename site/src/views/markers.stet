@@ -1,4 +1,5 @@
 // The rings and pins are HTML laid over the table, so they stay upright and one size.
+import browser
 import icons { Icon }
 import ../rules/fit { strain_of }
 import ../rules/plan { FeatureId }
@@ -6,6 +7,7 @@ import ../rules/pose { Point }
 import ../rules/stack { table_top }
 import ../state/camera
 import ../state/game
+import ../state/names { RingId }
 import ../state/thread
 import ../words { length_text }
 
@@ -19,9 +21,7 @@ pub view Markers() {
     }
   }
   for i, pin in game.work.pins.all key pin.below {
-    // The view may have left one end of a pin behind, but never both.
-    below = game.marks_below[pin.below]
-    at = if camera.shows(below) { below } else { game.marks_above[pin.above] }
+    at = camera.head_of(pin)
     <Anchor at={at}><PinHead index={i} place={camera.place_of(at)}/></Anchor>
   }
 }
@@ -32,13 +32,47 @@ view Anchor(at: Point, children: view()) {
   <div class="anchor" style.left="{percent.x}%" style.top="{percent.y}%">children()</div>
 }
 
-view Ring(id: FeatureId) {
-  name = game.top_sheet.name_of(id)
+view NamedRing(ring: RingId, name: Str, year: Int, ...button) {
+  offset = names.offset_of(ring)
+
+  // A ring that's removed doesn't hear the pointer or the focus go.
+  task let_go {
+    on_exit(() => {
+      names.leave(ring)
+      names.blur(ring)
+    })
+
+    await sleep(forever)
+  }
 
   <button
+    class="plain ring"
+    aria-label="{name}, {year}"
+    on.mount={names.measure(:ring(ring), element)}
+    on.pointerenter={names.enter(ring)}
+    on.pointerleave={names.leave(ring)}
+    on.focus={names.focus(ring)}
+    on.blur={names.blur(ring)}
+    ...
+  >
+    <span
+      class.left-out={offset is none}
+      style.margin-left="{offset?.x else 0.0}px"
+      style.margin-top="{offset?.y else 0.0}px"
+      on.mount={names.measure(:name(ring), element)}
+    >
+      {name}
+    </span>
+  </button>
+}
+
+view Ring(id: FeatureId) {
+  <NamedRing
+    ring={:above(id)}
+    name={game.top_sheet.name_of(id)}
+    year={game.top.year}
     id="ring-{id}"
-    class="plain ring era-{game.top.name}"
-    aria-label="{name}, {game.top.year}"
+    class="era-{game.top.name}"
     aria-pressed={game.picked == id}
     hidden={game.picked is some(other) and other != id}
     on.pointerdown={thread.press(event)}
@@ -46,39 +80,45 @@ view Ring(id: FeatureId) {
     on.pointerup={thread.lift(event)}
     on.pointercancel={thread.cancel(event)}
     on.click={thread.click(id, event)}
-  >
-    <span>{name}</span>
-  </button>
+  />
 }
 
 // Once a sheet is lined up, a target appears right where its ring was, so a double click pins it.
 view Target(id: FeatureId, picked: FeatureId) {
-  (name, era) = (game.sheet_beneath.name_of(id), game.top.later())
-
-  <button
-    class="plain ring target era-{era.name}"
-    aria-label="{name}, {era.year}"
+  <NamedRing
+    ring={:below(id)}
+    name={game.sheet_beneath.name_of(id)}
+    year={game.top.later().year}
+    class="target era-{game.top.later().name}"
     data-allow-double-press=""
     on.click={
       Window.focus("ring-{picked}")
       game.pin_to(id)
     }
-  >
-    <span>{name}</span>
-  </button>
+  />
 }
 
 // Near an edge of the view, the flag flies away from it.
 view PinHead(index: Int, place: Point) {
   error = game.top_layer.fit.errors_mm.get(index) else return
+  (is_leftward, is_hanging) = (place.x > 0.7, place.y < 0.25)
 
-  <span class="head {strain_of(error).name}" aria-hidden="true">"{index + 1}"</span>
+  <span
+    class="head {strain_of(error).name}"
+    aria-hidden="true"
+    on.mount={names.measure(:head, element)}
+  >
+    "{index + 1}"
+  </span>
   if game.top_layer.fit.flagged == index {
+    // The key has it measured again when it moves on its pole, which needn't change its size.
     <span
+      key={(is_leftward, is_hanging, names.glass)}
       class="flag {strain_of(error).name}"
-      class.leftward={place.x > 0.7}
-      class.hanging={place.y < 0.25}
+      class.leftward={is_leftward}
+      class.hanging={is_hanging}
       aria-hidden="true"
+      on.mount={names.measure(:flag, element)}
     >
       <Icon name={icons.flag}/>{length_text(error)}
     </span>

@@ -2,7 +2,7 @@ import json
 import random
 import test_tabs { BoundingBox, BrowserTab, css, open_tab, wait }
 import ../answers { careless_work }
-import ../builder/builder { build }
+import ../builder/builder { HouseNumber, build }
 import ../playing { align_all, holds, light_table, middle, pin_pairs }
 import ../rules/plan { old_eras }
 import ../rules/pose { point }
@@ -58,6 +58,55 @@ test "on a wide screen, the first house shows all seven names" {
   expect tab.texts(any_name) == ["Stair", "Pillar", "Well", "Yew", "Dovecote", "Sundial", "Pond"]
 }
 
+fn open_settled_on_a_phone(number: HouseNumber) -> BrowserTab {
+  tab = open_tab("/?house={number}")
+  tab.resize(320, 700)
+  align_all(tab, number, eras: [:edwardian])
+  tab.click(css("#tab-1908"))
+  tab
+}
+
+test "a name that has no room is heard, and shows while its ring is singled out" {
+  set_time_limit(120s)
+  tab = open_settled_on_a_phone(13)
+  ring = css("#ring-0")
+  shows = css("#ring-0 span")
+  for way in ["pointer", "keyboard", "finger"] {
+    expect not tab.is_visible(shows) and tab.name_of(ring) == "Stair, 1908"
+    match way {
+      "pointer" => tab.hover(ring)
+      "keyboard" => tab.press_in(light_table, "tab")
+      else => tab.tap(ring)
+    }
+
+    expect tab.texts(shows) == ["Stair"]
+    expect_names_apart_on_the_glass(tab)
+    tab.click(css("#tab-1908"))
+  }
+}
+
+test "a name beneath that has no room shows while a thread or the pointer is on its ring" {
+  set_time_limit(120s)
+  tab = open_settled_on_a_phone(22)
+  name = css("[aria-label='Chimney, 2027'] span")
+  tab.hover(css("#ring-0"))
+  tab.pointer_down()
+  tab.point_at(css(".glass"), 5.0, 5.0)
+  expect not tab.is_visible(name)
+  tab.point_at("Chimney, 2027", 12.0, 12.0)
+  expect tab.texts(name) == ["Chimney"]
+  tab.point_at(css(".glass"), 5.0, 5.0)
+  tab.pointer_up()
+  tab.hover("Chimney, 2027")
+  expect tab.texts(name) == ["Chimney"]
+
+  // The ring goes from under the pointer, and has forgotten it when it comes back.
+  tab.press("escape")
+  tab.hover("How to play")
+  tab.press_in(css("#ring-0"), "enter")
+  expect tab.count(css(".target")) == 7 and not tab.is_visible(name)
+}
+
 // These are the spaces below, above and beside a ring that would hold a name with a little to
 // spare.
 fn spaces_for(name: BoundingBox, ring: BoundingBox) -> List<BoundingBox> {
@@ -84,7 +133,8 @@ fn expect_readable_names(tab: BrowserTab, rings: Str, labels: [Text]) {
 
     // A name that's left out had no room, and it shows for the keyboard or the pointer.
     own_name = css("[aria-label='{label}'] span")
-    tab.press_in(label, "shift")
+    tab.press_in(label, "shift+tab")
+    tab.press("tab")
     expect tab.texts(own_name) == [name]
     expect_names_apart_on_the_glass(tab)
     for space in spaces_for(tab.bounding_box(own_name), tab.bounding_box(label)) {
