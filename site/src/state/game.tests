@@ -134,3 +134,40 @@ test "a ring sits on its symbol, and a pin's head on the symbol beneath" {
     expect tab.bounding_box(marker).overlaps(tab.bounding_box(symbol))
   }
 }
+
+test "starting a sheet again asks first, unless it has no pins" {
+  set_time_limit(120s)
+  tab = open_tab("/?house=1")
+  pin_namesakes(tab, ["Stair", "Pillar", "Well"])
+  tab.click("Start this sheet again")
+  expect tab.is_visible("Pull 3 pins from the 1908 plan?")
+  tab.click("Cancel")
+  expect tab.texts(css("#tab-1908 small")) == ["Settled"]
+  tab.reload()
+  expect tab.texts(css("#tab-1908 small")) == ["Settled"]
+
+  tab.click(css("#tab-1908"))
+  tab.click("Start this sheet again")
+  tab.click("Start again")
+  expect tab.texts(css("#tab-1908 small, .reading")) == ["Loose", "0°", "100%"]
+  tab.type("Turn", "40")
+  tab.click("Start this sheet again")
+  expect tab.count(css("dialog")) == 0 and tab.texts(css(".reading")) == ["0°", "100%"]
+}
+
+test "a question about one house's pins changes nothing once Back has opened another" {
+  set_time_limit(120s)
+  tab = open_tab("/?house=2")
+  if each(false, true) { pin_namesakes(tab, ["Well"]) }
+  second_house = tab.screen()
+  tab.click("Alder Hall")
+  tab.click("Wren Court")
+  pin_namesakes(tab, ["Stair"])
+  tab.click("Start this sheet again")
+  expect tab.is_visible("Pull 1 pin from the 1908 plan?")
+  tab.back()
+  if tab.is_visible("Start again") { tab.click("Start again") }
+  expect tab.screen() == second_house
+  tab.visit("/?house=1")
+  expect tab.texts(css(".ends")) == ["Stair → Stair"]
+}
