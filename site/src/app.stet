@@ -2,6 +2,7 @@ import widgets/dialog
 import widgets/tabs
 import widgets/toasts
 import ./state/game
+import ./state/saves
 import ./views/cutaway { Cutaway }
 import ./views/help { Help }
 import ./views/houses { HousePicker }
@@ -9,6 +10,11 @@ import ./views/light_table { LightTable }
 import ./views/shaft_notes { ShaftNotes, SolvedNotes }
 import ./views/sheet_notes { SheetNotes }
 import ./views/stages { Stages }
+
+// A sheet or a house is only wiped after the player has said yes. No other move loses a pin that
+// wasn't pulled or replaced, as `Progress.make` claims.
+claim before saves.save_move(_, _, move) { move is not :start_again or dialog.confirm returned true }
+claim before saves.erase(_) { dialog.confirm returned true }
 
 view Page() {
   <div class="studio dark" on.keydown.escape={game.pick(none)}>

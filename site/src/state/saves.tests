@@ -5,6 +5,7 @@ import ../builder/builder { build, house_count }
 import ../playing { Deed, align_all, perform, pin_namesakes, placing, press_keys }
 import ../rules/ground { cell_name }
 import ../rules/plan { old_eras }
+import ../rules/progress { SheetWork }
 
 with test_tabs
 
@@ -107,6 +108,43 @@ test "any move keeps the same work, whether or not its tab had heard of another'
   }
 
   expect kept_work(frozen) == kept_work(awake) and not kept_work(awake).is_empty()
+}
+
+test "no sheet loses its pins without a yes, even if its tab hadn't heard of them" {
+  set_time_limit(120s)
+  (is_heard, refusal) = (each(true, false), each("Cancel", "escape"))
+  puzzle = build(1)
+  tab = open_tab("/")
+  tab.set_reduced_motion(true)
+  var work = Progress {}
+  for age, era in old_eras {
+    tab.click(css("#tab-{era.year}"))
+    for pin in true_pins(puzzle, era)[..4 - age] {
+      expect work.on(era).pins.add(pin, puzzle.house, era)
+    }
+
+    saved = "[[1,{json.encode(work)}]]"
+    tab.store(:local, "houses", saved, is_heard: is_heard)
+    tab.click(css("#ring-0"))
+    tab.click("Start this sheet again")
+    expect tab.stored(:local, "houses") == saved
+    pins = ["4 pins", "3 pins", "2 pins", "1 pin"][age]
+    expect tab.is_visible("Pull {pins} from the {era.year} plan?")
+    if refusal == "escape" {
+      tab.press("escape")
+    } else {
+      tab.click(css("dialog button", text: refusal))
+    }
+
+    expect tab.stored(:local, "houses") == saved and tab.count(css("dialog")) == 0
+    expect tab.count(css(".target")) == 7  // The pin that was half made still is.
+  }
+
+  // A yes is for that sheet alone.
+  tab.click("Start this sheet again")
+  tab.click("Start again")
+  work.on(:jacobean) = SheetWork {}
+  expect tab.stored(:local, "houses") == "[[1,{json.encode(work)}]]"
 }
 
 test "an address that names no house opens the first" {
