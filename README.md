@@ -19,7 +19,6 @@ The brief doesn't settle these.
   end that, but a loose sheet would then move whenever that plan did.
 - **Should the advice trust the flag among five or more pins?** It says to pull the flagged one,
   which is a true pin in 189 of the 2,605 such sets. It could warn of that, as it does with fewer.
-- **Should "Start this sheet again" ask first?** It pulls the sheet's pins at once, with no undo.
 - **Should the address always name the house?** One that doesn't opens the house that any tab last
   opened, so a reload can change houses. Naming it would tie a bookmark to one house.
 
@@ -49,6 +48,7 @@ to a house.
 | Between two sheets no feature has two pins, and a new pin displaces only those in its features. | Proved. Saved pins are checked as they're read. | That a saved house which fails the check is the only one lost. |
 | A pin is accepted just if it joins two features of one kind. | Proved. Saved work that can be read is vetted, which is proved to drop the unlike pins and nothing else. | That the page shows only vetted work. |
 | A move loses a pin only by pulling it, taking its place or starting its sheet again. | Proved. | That it's made on the newest saved work, even in a tab that missed another's. |
+| Starting a sheet or a house again takes its pins only after a yes. | Proved of the whole page. | That the yes was for that sheet of that house. |
 | Once a house is solved, no move or hole changes its holes and hints. | Proved. | Counting the hints, and wording the verdict. |
 | The view holds all seven rings of the top sheet or, once one is chosen, all seven beneath. No ring covers the middle of another of its seven, if any view could manage that. | Proved of the frame that's chosen. | Giving it the right rings, and turning it into pixels. |
 | A name that's shown is wholly on the glass, and touches no other. It's below, above or beside its ring, clear of the pins' heads, the flag and the count of lit cells, and is left out only if none of those places has room. A ring that's chosen, pointed at or reached by the keyboard may put its name elsewhere, and over those three. | Proved of the places that are chosen. | Measuring the page, and drawing each name in its place once the sheet and the view are at rest. That such a ring always shows its name, and that a screen reader hears every name. |
@@ -88,6 +88,8 @@ measures its names, so the page tests all need Chromium.
 - The fit keeps a sheet between 50% and 250% of its paper size, measured on the plan beneath. Until
   there are two pins the hand sets the size, within the same limits measured on the table.
 - A thread that's let go off the glass makes no pin.
+- "Start this sheet again" asks first if the sheet has pins, counting any that another tab has saved.
+  Cancel, Escape and Back change nothing, and nor does a yes once another house or sheet has come up.
 - A saved house that can't be read starts again without a word, and the others are kept. The old
   text is copied to the storage key `houses.unread` at the next move.
 - The view slides and zooms by itself, once the pointer lets go. If showing both sheets would crowd

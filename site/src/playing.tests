@@ -58,6 +58,12 @@ pub fn align_all(tab: BrowserTab, number: HouseNumber, eras: [Era] = old_eras) {
   }
 }
 
+pub fn wipe_sheet(tab: BrowserTab) {
+  has_pins = tab.count(css(".pin")) > 0
+  tab.click("Start this sheet again")
+  if has_pins { tab.click("Start again") }
+}
+
 pub fn press_keys(tab: BrowserTab, keys: Str) {
   for key in keys.words() { tab.press_in(light_table, key) }
 }
@@ -72,7 +78,7 @@ pub fn perform(tab: BrowserTab, deed: Deed) {
     :turn => if tab.is_enabled("Turn") { tab.type("Turn", "40") }
     :pin => pin_namesakes(tab, ["Dovecote"])
     :pull => tab.click("Pull pin 1")
-    :start_again => tab.click("Start this sheet again")
+    :start_again => wipe_sheet(tab)
     :hint => if tab.is_enabled("Hint from the archive") { tab.click("Hint from the archive") }
     :drill => {
       tab.click(css("#tab-shaft"))

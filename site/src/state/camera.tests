@@ -3,7 +3,7 @@ import random
 import test_tabs { BrowserTab, css, open_tab, wait }
 import ../answers { careless_work, true_pins }
 import ../builder/builder { build }
-import ../playing { drag, holds, middle, pin_namesakes, placing }
+import ../playing { drag, holds, middle, pin_namesakes, placing, wipe_sheet }
 import ../rules/plan { old_eras }
 import ../rules/pose { Point, origin, point }
 
@@ -140,7 +140,7 @@ test "a thread that's let go on a like feature is tied just if that's on the gla
     glass = tab.bounding_box(css(".glass"))
     is_seen = 0.0 < at.x - glass.x < glass.width and 0.0 < at.y - glass.y < glass.height
     expect (tab.count(css(".pin")) == 1) == is_seen
-    tab.click("Start this sheet again")
+    wipe_sheet(tab)
     tab.type("Scale", "50")
     wait(1s)
   }

@@ -6,7 +6,7 @@ import ../rules/handling { freedom_with }
 import ../rules/pins { Pin }
 import ../rules/plan { Era, FeatureId, old_eras }
 import ../rules/pose { Pose }
-import ../rules/progress { Move }
+import ../rules/progress { Move, as_dealt }
 import ../rules/stack
 import ../words { mismatch }
 import ./glide
@@ -100,6 +100,9 @@ pub fn pin_to(below: FeatureId) {
 pub fn pull(pin: Pin) { refit(:pull(pin, @top_layer.pose)) }
 pub fn read_archive() { make(:read_archive) }
 pub fn start_sheet_again() { refit(:start_again) }
+
+// This starts a sheet again if it has no pins, and can't take any that another tab has just added.
+pub fn put_sheet_back() { refit(:place(as_dealt)) }
 
 fn refit(move: Move) {
   glide.set_off(@drawn_pose)

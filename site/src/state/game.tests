@@ -1,6 +1,6 @@
 // The fits here were worked out apart from the page, by least squares over complex numbers.
 import test_tabs { css, open_tab, wait }
-import ../playing { pin_namesakes, pin_pairs, placing }
+import ../playing { pin_namesakes, pin_pairs, placing, wipe_sheet }
 
 with test_tabs
 
@@ -85,7 +85,7 @@ test "a sheet stays where it is when its pins are pulled, until it's started aga
   }
 
   pin_namesakes(tab, ["Well"])
-  tab.click("Start this sheet again")
+  wipe_sheet(tab)
   wait(1s)
   expect placing(tab) == "translate(1560.0 700.0) rotate(0.00) scale(1.0000)"
   expect tab.count(css(".pin")) == 0

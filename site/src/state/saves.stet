@@ -28,6 +28,9 @@ task remember_house {
 
 pub fn progress_at(house: HouseNumber) -> Progress? { @houses.value.get(house) }
 
+// This takes in any save of another tab's that this one has missed.
+pub fn catch_up() { @houses.read_again() }
+
 // A move is made on the newest saved work, since this tab may not have heard of another's.
 pub fn save_move(built: House, era: Era, move: Move) {
   house = @number

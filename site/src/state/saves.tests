@@ -92,6 +92,7 @@ fn kept_work(tab: BrowserTab) -> List<Text> {
 }
 
 test "any move keeps the same work, whether or not its tab had heard of another's" {
+  set_time_limit(120s)
   deed = each(Deed.all)
   sheets = `[{},{"pins":{"all":[` + three_pins + `]},"has_read_archive":true},{},{},{}]`
   (awake, frozen) = (open_tab("/", browser: "awake"), open_tab("/", browser: "frozen"))

@@ -1,8 +1,10 @@
 // The notebook's page for the top sheet.
+import widgets/dialog
 import ../art/lettering { surveyor_of }
 import ../rules/fit { largest_scale, smallest_scale }
 import ../rules/pose { Pose, shortest_turn }
 import ../state/game
+import ../state/saves
 import ../words { advice, archive_notes, handling_tip, second_half_advice }
 import ./help { Brief }
 import ./pin_list { PinList }
@@ -24,8 +26,24 @@ pub view SheetNotes() {
     <button class="small" disabled={is_archive_open} on.click={game.read_archive()}>
       "Hint from the archive"
     </button>
-    <button class="small" on.click={game.start_sheet_again()}>"Start this sheet again"</button>
+    <button class="small" on.click={await ask_to_start_again()}>"Start this sheet again"</button>
   </div>
+}
+
+fn ask_to_start_again() {
+  saves.catch_up()
+  count = game.work.pins.all.size
+  if count == 0 {
+    game.put_sheet_back()
+    return
+  }
+
+  asked_about = (saves.number, game.stage)
+  question = "Pull {count.with_noun("pin", "pins")} from the {game.top.year} plan?"
+  agreed = await dialog.confirm(question, accept: "Start again", is_destructive: true)
+
+  // Another house or sheet may have come up while the question was.
+  if agreed and (saves.number, game.stage) == asked_about { game.start_sheet_again() }
 }
 
 view Advice() {
