@@ -148,6 +148,18 @@ test "no sheet loses its pins without a yes, even if its tab hadn't heard of the
   expect tab.stored(:local, "houses") == "[[1,{json.encode(work)}]]"
 }
 
+test "a reload keeps the tab's house, whatever other tabs have opened since" {
+  set_time_limit(120s)
+  first = open_tab("/")
+  pin_namesakes(first, ["Stair"])
+  _ = open_tab("/?house=7")
+  third = open_tab("/?house=99")
+  first.reload()
+  expect first.texts(css("#houses, .ends")) == ["Wren Court", "Stair → Stair"]
+  expect first.address() == "/?house=1"
+  expect third.texts(css("#houses")) == ["Mill Court"] and third.address() == "/?house=7"
+}
+
 test "an address that names no house opens the first" {
   tab = open_tab("/?house={each("0", "61", "wren", "")}")
   expect tab.texts(css("#houses")) == ["Wren Court"]
