@@ -160,6 +160,22 @@ test "a reload keeps the tab's house, whatever other tabs have opened since" {
   expect third.texts(css("#houses")) == ["Mill Court"] and third.address() == "/?house=7"
 }
 
+test "however a tab came to its house, the address names it, and a reload and Back both keep to it" {
+  set_time_limit(120s)
+  address = each("/", "/?house=", "/?house=0", "/?house=61", "/?house=wren", "/?from=mail", "/#top")
+  (tab, other) = (open_tab("/?house=2"), open_tab("/?house=3"))
+  tab.visit(address)
+  expect tab.address() == "/?house=3"
+  tab.click("Fox Grange")
+  tab.click("Harrow Lodge")
+  for (number, name) in [(4, "Harrow Lodge"), (3, "Fox Grange"), (2, "Alder Hall")] {
+    other.visit("/?house=7")
+    tab.reload()
+    expect tab.texts(css("#houses")) == [name] and tab.address() == "/?house={number}"
+    if number > 2 { tab.back() }
+  }
+}
+
 test "an address that names no house opens the first" {
   tab = open_tab("/?house={each("0", "61", "wren", "")}")
   expect tab.texts(css("#houses")) == ["Wren Court"]
