@@ -19,8 +19,6 @@ The brief doesn't settle these.
   end that, but a loose sheet would then move whenever that plan did.
 - **Should the advice trust the flag among five or more pins?** It says to pull the flagged one,
   which is a true pin in 189 of the 2,605 such sets. It could warn of that, as it does with fewer.
-- **Should the address always name the house?** One that doesn't opens the house that any tab last
-  opened, so a reload can change houses. Naming it would tie a bookmark to one house.
 
 ## How to play
 
@@ -66,7 +64,7 @@ These are tested for every one of the sixty houses, and not proved:
 - In 300 games of careless pins and moves, some view always keeps the rings apart.
 
 That the fit has the least squared error is tested on generated pins. Page tests cover the gestures,
-the figures and drawings that are shown, saving, a game saved by the first version, a phone's layout,
+the figures and drawings that are shown, saving, the address, a game saved by the first version, a phone's layout,
 and that the rings, their names and the flag are in view on screens as narrow as 320 pixels. The page
 measures its names, so the page tests all need Chromium.
 
@@ -90,6 +88,8 @@ measures its names, so the page tests all need Chromium.
 - A thread that's let go off the glass makes no pin.
 - "Start this sheet again" asks first if the sheet has pins, counting any that another tab has saved.
   Cancel, Escape and Back change nothing, and nor does a yes once another house or sheet has come up.
+- A reload shows the house that the tab was showing. An address that names no house, or one that
+  doesn't exist, opens the house last opened, and becomes `?house=N` with no extra step for Back.
 - A saved house that can't be read starts again without a word, and the others are kept. The old
   text is copied to the storage key `houses.unread` at the next move.
 - The view slides and zooms by itself, once the pointer lets go. If showing both sheets would crowd

@@ -15,10 +15,18 @@ live last_opened = storage.slot("last-opened", 1)
 // This is read once, so that opening a house in another tab doesn't change this one's.
 var resumed: HouseNumber = HouseNumber.of(@last_opened.value) else 1
 
-pub live number: HouseNumber = parse_number(router.query("house") else "") else @resumed
+live in_address = parse_number(router.query("house") else "")
+pub live number: HouseNumber = @in_address else @resumed
 pub live progress = progress_at(@number) else Progress {}
 
 fn parse_number(text: Str) -> HouseNumber? { HouseNumber.of(try text.to_int()) }
+
+// The address is all that a reload keeps of which house this tab was showing.
+task name_house_in_address {
+  run while @in_address is none
+
+  router.replace("?house={@number}")
+}
 
 task remember_house {
   restart on @number
