@@ -1,6 +1,6 @@
 import test_tabs { css, open_tab }
 import ./art/symbols { symbol }
-import ./playing { pin_namesakes }
+import ./playing { pin_namesakes, pin_pairs }
 
 with test_tabs
 
@@ -31,6 +31,37 @@ test "the tab and the advice follow the pins" {
 
   tab.click("Pull pin 3")
   expect tab.texts(css(".stage small"))[..2] == ["Settled", "Loose"]
+}
+
+test "among five pins that disagree, the advice warns that the flagged one may be true" {
+  set_time_limit(120s)
+  tab = open_tab("/?house=3")
+  tab.click(css("#tab-1724"))
+  pin_pairs(tab, :georgian, [
+    ("Chimney", "Chimney"),
+    ("Trapdoor", "Trapdoor"),
+    ("Well", "Well a"),
+    ("Oak", "Oak"),
+    ("Pond b", "Pond"),
+  ])
+
+  expect tab.texts(css(".error")) == ["51 cm", "100 cm", "137 cm", "121 cm", "236 cm"]
+  expect tab.texts(css(".flagged .head")) == ["5"]
+  expect tab.texts(css(".advice")) == [
+    "Pin 5 is the furthest out. It's probably false, but several false pins can put the flag on a "
+      + "true one. Pull it, and see whether the others relax.",
+  ]
+}
+
+test "among three pins that disagree, the advice is to add another or try each" {
+  set_time_limit(120s)
+  tab = open_tab("/?house=1")
+  pin_namesakes(tab, ["Stair", "Sundial", "Well"])
+  expect tab.texts(css(".error")) == ["87 cm", "145 cm", "182 cm"]
+  expect tab.texts(css(".advice")) == [
+    "Pin 3 is the furthest out. But a false pin drags true ones with it, so add another, or try "
+      + "pulling each in turn.",
+  ]
 }
 
 test "the archive names just this sheet's false friends" {
