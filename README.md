@@ -17,8 +17,6 @@ The brief doesn't settle these.
   the dial can read 292%, and the sheet shrinks to 250% when it's down to one pin. A sheet whose
   last pin is pulled also slides back onto the table. Measuring all of it on the plan beneath would
   end that, but a loose sheet would then move whenever that plan did.
-- **Should the advice trust the flag among five or more pins?** It says to pull the flagged one,
-  which is a true pin in 189 of the 2,605 such sets. It could warn of that, as it does with fewer.
 
 ## How to play
 
@@ -61,6 +59,7 @@ These are tested for every one of the sixty houses, and not proved:
 - With four true pins and one false, the flag is on the false one. With fewer true pins or more
   false ones it can be on a true one, and the 1611 plan has only three. Any two pins tie, and the
   newer is flagged.
+- Advice that names a true pin warns that the flag can be on one, however many pins there are.
 - In 300 games of careless pins and moves, some view always keeps the rings apart.
 
 That the fit has the least squared error is tested on generated pins. Page tests cover the gestures,

@@ -21,7 +21,7 @@ test "the tab and the advice follow the pins" {
     ("Pillar", "Two pins", "Pin a third"),
     ("Sundial", "Pins disagree", "Pin 2 is the furthest out. But a false pin"),
     ("Well", "Pins disagree", "Pin 4 is the furthest out. But a false pin"),
-    ("Dovecote", "Pins disagree", "Pin 3 is the furthest out. Things do"),
+    ("Dovecote", "Pins disagree", "Pin 3 is the furthest out. It's probably false"),
   ]
 
   for (name, standing, words) in steps {

@@ -60,7 +60,7 @@ fn first_step(era: Era) -> Text {
 
 table remedy(pin_count: Int) -> Str {
   ..=4 => "But a false pin drags true ones with it, so add another, or try pulling each in turn."
-  else => "Things do get moved and rebuilt. Pull it, and see whether the others relax."
+  else => "It's probably false, but several false pins can put the flag on a true one. Pull it, and see whether the others relax."
 }
 
 pub fn second_half_advice(kind: Kind, beneath: Sheet) -> Text {
