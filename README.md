@@ -8,16 +8,6 @@ light gets through the one cell where a shaft misses every wall. There are sixty
 
 It's written in Stet, whose pages are experimental. It has only been tried in Chromium.
 
-## Questions for the owner
-
-The brief doesn't settle these.
-
-- **Should the fit have limits on scale?** It stops at 50% and 250% of the plan beneath, which only
-  false pins reach. The hand and the dial measure on the table. So over a plan of the wrong size,
-  the dial can read 292%, and the sheet shrinks to 250% when it's down to one pin. A sheet whose
-  last pin is pulled also slides back onto the table. Measuring all of it on the plan beneath would
-  end that, but a loose sheet would then move whenever that plan did.
-
 ## How to play
 
 1. Choose a ringed feature on the top sheet, and then the same thing on the sheet beneath, or drag
@@ -83,7 +73,9 @@ measures its names, so the page tests all need Chromium.
   names make way for it. If the view has left that ring behind, its name waits at the edge of the
   glass. A thread points at the ring that it would be tied to.
 - The fit keeps a sheet between 50% and 250% of its paper size, measured on the plan beneath. Until
-  there are two pins the hand sets the size, within the same limits measured on the table.
+  there are two pins the hand sets the size, within the same limits measured on the table. So over
+  a plan of the wrong size the dial can read more than 250%, and the sheet shrinks when it's down to
+  one pin. A sheet whose last pin is pulled slides back onto the table.
 - A thread that's let go off the glass makes no pin.
 - "Start this sheet again" asks first if the sheet has pins, counting any that another tab has saved.
   Cancel, Escape and Back change nothing, and nor does a yes once another house or sheet has come up.
@@ -91,6 +83,7 @@ measures its names, so the page tests all need Chromium.
   doesn't exist, opens the house last opened, and becomes `?house=N` with no extra step for Back.
 - A saved house that can't be read starts again without a word, and the others are kept. The old
   text is copied to the storage key `houses.unread` at the next move.
+- The saved mark that a house is solved is trusted, so an edit by hand can fake a win.
 - The view slides and zooms by itself, once the pointer lets go. If showing both sheets would crowd
   the rings, it closes in on those that can be chosen.
 - You may drill at any time. Wrong holes and hints are counted, and cost nothing else. Once the
