@@ -34,7 +34,7 @@ to a house.
 | Between two sheets no feature has two pins, and a new pin displaces only those in its features. | Proved. Saved pins are checked as they're read. | That a saved house which fails the check is the only one lost. |
 | A pin is accepted just if it joins two features of one kind. | Proved. Saved work that can be read is vetted, which is proved to drop the unlike pins and nothing else. | That the page shows only vetted work. |
 | A move loses a pin only by pulling it, taking its place or starting its sheet again. | Proved. | That it's made on the newest saved work, even in a tab that missed another's. |
-| Starting a sheet or a house again takes its pins only after a yes. | Proved of the whole page. | That the yes was for that sheet of that house. |
+| Starting a sheet or a house again takes its pins only after a yes. | Proved of every call on the page that saves a move or erases a house. | That the yes was for that sheet of that house. |
 | Once a house is solved, no move or hole changes its holes and hints. | Proved. | Counting the hints, and wording the verdict. |
 | The view holds all seven rings of the top sheet or, once one is chosen, all seven beneath. No ring covers the middle of another of its seven, if any view could manage that. | Proved of the frame that's chosen. | Giving it the right rings, and turning it into pixels. |
 | A name that's shown is wholly on the glass, and touches no other. It's below, above or beside its ring, clear of the pins' heads, the flag and the count of lit cells, and is left out only if none of those places has room. A ring that's chosen, pointed at or reached by the keyboard may put its name elsewhere, and over those three. | Proved of the places that are chosen. | Measuring the page, and drawing each name in its place once the sheet and the view are at rest. That such a ring always shows its name, and that a screen reader hears every name. |
@@ -53,9 +53,9 @@ These are tested for every one of the sixty houses, and not proved:
 - In 300 games of careless pins and moves, some view always keeps the rings apart.
 
 That the fit has the least squared error is tested on generated pins. Page tests cover the gestures,
-the figures and drawings that are shown, saving, the address, a game saved by the first version, a phone's layout,
-and that the rings, their names and the flag are in view on screens as narrow as 320 pixels. The page
-measures its names, so the page tests all need Chromium.
+the figures and drawings that are shown, saving, the address, a game saved by the first version, a
+phone's layout, and that the rings, their names and the flag are in view on screens as narrow as 320
+pixels. The page measures its names, so the page tests all need Chromium.
 
     stet prove --thorough && stet test --thorough --scripts
 
@@ -67,8 +67,8 @@ measures its names, so the page tests all need Chromium.
 - If errors tie, the newest pin gets the flag. A lone pin is flagged too, at 0 cm.
 - An error is shown to the centimeter, or to the millimeter if it's only just over a limit.
 - A pin's head and flag sit on the feature beneath, or on its ring if the view has left that behind.
-- A name takes the side that hides least of the other rings. It takes no taps, so a ring under it can
-  still be chosen. The flag is never left out.
+- A name takes the side that hides least of the other rings. It takes no taps, so a ring under it
+  can still be chosen. The flag is never left out.
 - The name of a ring that's chosen, pointed at or reached by the keyboard is drawn on top, and other
   names make way for it. If the view has left that ring behind, its name waits at the edge of the
   glass. A thread points at the ring that it would be tied to.
@@ -77,8 +77,9 @@ measures its names, so the page tests all need Chromium.
   a plan of the wrong size the dial can read more than 250%, and the sheet shrinks when it's down to
   one pin. A sheet whose last pin is pulled slides back onto the table.
 - A thread that's let go off the glass makes no pin.
-- "Start this sheet again" asks first if the sheet has pins, counting any that another tab has saved.
-  Cancel, Escape and Back change nothing, and nor does a yes once another house or sheet has come up.
+- "Start this sheet again" asks first if the sheet has pins, counting any that another tab has
+  saved. Cancel, Escape and Back leave the sheet as it was. So does a yes, once another house or
+  sheet has come up.
 - A reload shows the house that the tab was showing. An address that names no house, or one that
   doesn't exist, opens the house last opened, and becomes `?house=N` with no extra step for Back.
 - A saved house that can't be read starts again without a word, and the others are kept. The old
