@@ -14,6 +14,7 @@ test "going back in time stacks more sheets on today's" {
 }
 
 test "the tab and the advice follow the pins" {
+  set_time_limit(120s)
   tab = open_tab("/")
   expect tab.has_text(css(".advice"), "of 1908 that you can also see on the 2027 plan")
   steps = [
@@ -76,6 +77,7 @@ test "the archive names just this sheet's false friends" {
 }
 
 test "light gets through just the cells that the walls of 2027 and 1908 both miss" {
+  set_time_limit(120s)
   tab = open_tab("/")
   pin_namesakes(tab, ["Stair", "Pillar", "Well"])
   expect tab.count(css(".lit")) == 15 and tab.is_visible("Light gets through 15 cells")

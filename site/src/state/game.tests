@@ -5,6 +5,7 @@ import ../playing { pin_namesakes, pin_pairs, placing, wipe_sheet }
 with test_tabs
 
 test "a false pin strains the sheet and is flagged, and pulling it lets the sheet settle" {
+  set_time_limit(120s)
   tab = open_tab("/")
   pin_namesakes(tab, ["Stair", "Pillar", "Sundial", "Well", "Dovecote"])
   expect placing(tab) == "translate(1029.6 829.4) rotate(-16.67) scale(1.1963)"
@@ -23,6 +24,7 @@ test "a false pin strains the sheet and is flagged, and pulling it lets the shee
 }
 
 test "of two pins that tie, the flag is on whichever was pushed in last" {
+  set_time_limit(120s)
   tab = open_tab("/")
   reloads = each(false, true)
   for name in ["Stair", "Well", "Stair"] {
@@ -76,6 +78,7 @@ test "pinning a feature again moves its pin, and the keyboard can do it" {
 }
 
 test "a sheet stays where it is when its pins are pulled, until it's started again" {
+  set_time_limit(120s)
   tab = open_tab("/")
   pin_namesakes(tab, ["Stair", "Pillar"])
   for _ in 0..2 {

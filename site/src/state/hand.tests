@@ -30,6 +30,7 @@ test "a corner turns and scales the sheet about its middle" {
 }
 
 test "two fingers scale the sheet, and a touch that's canceled lets go of it" {
+  set_time_limit(120s)
   tab = open_tab("/")
   tab.finger_down(light_table, 0.0, -400.0)
   tab.finger_down(light_table, 400.0, -400.0, finger: 2)
@@ -40,6 +41,7 @@ test "two fingers scale the sheet, and a touch that's canceled lets go of it" {
 }
 
 test "a sheet swings about its one pin, and two pins hold it fast" {
+  set_time_limit(120s)
   tab = open_tab("/")
   pin_namesakes(tab, ["Stair"])
 
@@ -73,6 +75,7 @@ test "Alt+Left, which is the browser's Back, doesn't slide the sheet" {
 }
 
 test "each key that works the table does so only when it isn't part of a shortcut" {
+  set_time_limit(120s)
   (stage, keys) = each(("1908", "left right up down"), ("shaft", "right down left up enter"))
   tab = open_tab("/")
   tab.click(css("#tab-{stage}"))

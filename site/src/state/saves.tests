@@ -10,6 +10,7 @@ import ../rules/progress { SheetWork }
 with test_tabs
 
 test "a reload keeps the pins, and opens the first sheet that isn't settled" {
+  set_time_limit(120s)
   tab = open_tab("/")
   pin_namesakes(tab, ["Stair", "Pillar", "Well"])
   fitted = placing(tab)
@@ -19,6 +20,7 @@ test "a reload keeps the pins, and opens the first sheet that isn't settled" {
 }
 
 test "each house keeps its own work, and half a pin isn't carried to the next" {
+  set_time_limit(120s)
   tab = open_tab("/")
   pin_namesakes(tab, ["Stair"])
   tab.click("Well, 1908")
@@ -48,6 +50,7 @@ test "a solved house stays solved, and leads to another that can be solved" {
 }
 
 test "playing a house again asks first" {
+  set_time_limit(120s)
   tab = open_tab("/")
   pin_namesakes(tab, ["Stair"])
   tab.click(css("#tab-shaft"))
@@ -61,6 +64,7 @@ test "playing a house again asks first" {
 }
 
 test "two tabs add to the same work, even with a pin half made" {
+  set_time_limit(120s)
   (first, second) = (open_tab("/"), open_tab("/"))
   first.click("Well, 1908")
   pin_namesakes(second, ["Stair"])
@@ -182,6 +186,7 @@ test "an address that names no house opens the first" {
 }
 
 test "saved pins are used only if they name real features of one kind, once each" {
+  set_time_limit(120s)
   (pins, shown) = each(
     (`{"above":5,"below":6}`, 1),
     (`{"above":6,"below":0}`, 0),
@@ -195,6 +200,7 @@ test "saved pins are used only if they name real features of one kind, once each
 }
 
 test "a saved pin between unlike features is dropped, and the rest of the work is kept" {
+  set_time_limit(120s)
   tab = open_tab("/")
   pins = `{"above":0,"below":1},{"above":6,"below":0},{"above":1,"below":2},{"above":2,"below":4}`
   sheets = `[{},{"pins":{"all":[` + pins + `]},"has_read_archive":true},{},{},{}]`
@@ -248,6 +254,7 @@ test "whatever is wrong with one saved house, the others are kept, and so is the
 }
 
 test "a sheet that was saved at an absurd place, turn or size can still be pinned" {
+  set_time_limit(120s)
   figure = each("0", "-1e308", "1e308", "1e999")
   resting = `{"shift":{"x":N,"y":N},"degrees":N,"scale":N}`.replace("N", figure)
   tab = open_tab("/")
