@@ -20,6 +20,24 @@ It's written in Stet, whose pages are experimental. It has only been tried in Ch
 It works with a mouse, a finger or the keyboard. The browser keeps your work, and `?house=7` links
 to a house.
 
+## The walls
+
+- **Hatching.** A stretch of wall *survived* if the top plan and the one directly beneath both have
+  it on the same ground. Those stretches are hatched on both sheets, and no others are.
+- **The figure.** A wall is its middle line, taken once. A point of a hatched wall *agrees* if it's
+  within 30 cm of a hatched wall of the other sheet that runs within 5° of it, measured on the plan
+  beneath. The top sheet's agreeing stretches light up. "Walls agree" is the share of the hatched
+  length that agrees, on the sheet with the smaller share, to the nearest percent.
+- **The snap.** A sheet is *close* if it has no pins or one true pin, every point of its hatched
+  walls is within 100 cm of the same point beneath, and a hand could put it in its true place. A
+  close sheet glides there when a drag or a pinch is let go, or at "Snap to the walls". That's saved
+  like any move by hand. It isn't a hint, and it changes no pin.
+- **Advice.** A close sheet is said to be close, or to agree if it reads 100%. With two pins that
+  don't disagree, the walls are said to agree from 80%, to disagree under 50%, and otherwise to
+  agree partly. Only pins settle a sheet, and the walls change no fit, error or flag.
+- **They don't mislead.** A settled sheet reads 100%, and two or more pins with a false one among
+  them never do. Two pins are never said to agree if one is false, or to disagree if both are true.
+
 ## The rules that it keeps
 
 | Rule | How it's known | What's only tested |
