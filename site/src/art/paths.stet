@@ -33,21 +33,12 @@ fn opening_in(wall: Rect) -> Opening {
 pub fn doors(plan: Plan) -> List<Opening> {
   var found = List<Opening>()
   for i, room in plan.rooms {
-    shared = plan.rooms[..i].filter(other => other.touches(room)).map(other => overlap(room, other))
+    shared = plan.rooms[..i].filter(other => other.touches(room)).map(other => room.overlap(other))
     wall = shared.first_where(side => side.width() + side.height() > 300) else continue
     found.push(opening_in(wall))
   }
 
   found
-}
-
-fn overlap(a: Rect, b: Rect) -> Rect {
-  Rect {
-    left: max(a.left, b.left),
-    top: max(a.top, b.top),
-    right: min(a.right, b.right),
-    bottom: min(a.bottom, b.bottom),
-  }
 }
 
 pub fn windows(plan: Plan) -> List<Opening> {
