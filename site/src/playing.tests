@@ -86,3 +86,10 @@ pub fn perform(tab: BrowserTab, deed: Deed) {
     }
   }
 }
+
+// These are the path data of a run of siblings.
+pub fn lines(tab: BrowserTab, selector: Str) -> List<Text> {
+  List.filled_by(tab.count(css(selector)), i => {
+    tab.attribute(css("{selector}:nth-of-type({i + 1})"), "d") else panic("it's a path")
+  })
+}

@@ -1,7 +1,7 @@
 // Turns plans into SVG's path data.
 import ../rules/ground { Rect, Spot }
 import ../rules/plan { Plan }
-import ../rules/pose { Point, Pose }
+import ../rules/pose { Point, Pose, Segment }
 
 pub fn transform(pose: Pose) -> Text {
   "translate({xy(pose.shift)}) rotate({pose.degrees.to_fixed(2)}) scale({pose.scale.to_fixed(4)})"
@@ -12,6 +12,8 @@ pub fn xy(at: Point) -> Text { "{at.x.to_fixed(1)} {at.y.to_fixed(1)}" }
 pub fn rectangles(rects: [Rect]) -> Text {
   rects.map(rect => "M{rect.left} {rect.top}H{rect.right}V{rect.bottom}H{rect.left}Z").join("")
 }
+
+pub fn line(segment: Segment) -> Text { "M{xy(segment.from)}L{xy(segment.to)}" }
 
 pub fn polygon(corners: [Point]) -> Text { "M{corners.map(xy).join("L")}Z" }
 

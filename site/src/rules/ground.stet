@@ -1,5 +1,5 @@
 // The ground under the house, in whole centimeters from the top left corner of today's grid.
-import ./pose { Point, point }
+import ./pose { Point, Segment, point }
 
 pub const columns = 9
 pub const rows = 6
@@ -68,6 +68,11 @@ pub fn Rect.sides(self) -> List<Rect> {
     Rect { ..self, top: @bottom },
     Rect { ..self, right: @left },
   ]
+}
+
+// A rectangle with no thickness is the same as its diagonal.
+pub fn Rect.diagonal(self) -> Segment {
+  Segment { from: point(F64(@left), F64(@top)), to: point(F64(@right), F64(@bottom)) }
 }
 
 // Cells are numbered row by row.

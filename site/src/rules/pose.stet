@@ -39,6 +39,8 @@ pub fn Pose.putting(self, from: Point, to: Point) -> Pose {
 // The same angle, between -180 and 180.
 pub fn shortest_turn(degrees: F64) -> F64 { (degrees + 180.0).floor_mod(360.0) - 180.0 }
 
+pub data Segment { from: Point, to: Point }
+
 // An upright box, from its top left corner to its bottom right.
 pub data Bounds { low: Point, high: Point }
 

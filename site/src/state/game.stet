@@ -8,6 +8,7 @@ import ../rules/plan { Era, FeatureId, old_eras }
 import ../rules/pose { Pose }
 import ../rules/progress { Move, as_dealt }
 import ../rules/stack
+import ../rules/survival { surviving_walls }
 import ../words { mismatch }
 import ./glide
 import ./saves
@@ -38,6 +39,9 @@ pub live poses = @layers[..Int(@top)].map(layer => layer.pose) + [@drawn_pose]
 pub live lit = stack.lit_cells(@puzzle.sheets[..@poses.size], @poses)
 
 pub live sheet_beneath = @puzzle.sheet(@top.later())
+
+// These are on the ground, so they're the same for the top sheet and the one beneath.
+pub live survivors = surviving_walls(@top_sheet.plan, @sheet_beneath.plan).map(it => it.diagonal())
 
 // The pins that are shown join like to like, wherever they came from.
 tested claim every pin in @work.pins.all {

@@ -43,6 +43,7 @@ svg { display: block; width: 100%; overflow: visible; outline: none; isolation: 
   --wall-strength: .2;
   --detail-strength: .15;
   --symbol-strength: .2;
+  --hatching-strength: .2;
 }
 
 /* For drilling, every century's walls show equally. */

@@ -11,6 +11,7 @@ import ../state/names
 import ../state/thread
 import ./drawing { Drawing }
 import ./grid { DrillMarks, Grid }
+import ./hatching { Hatching }
 import ./markers { Markers }
 
 // For drilling, the view closes in on the grid.
@@ -50,6 +51,9 @@ pub view LightTable() {
             transform={transform(game.poses[Int(sheet.era)])}
           >
             <Drawing sheet={sheet}/>
+            if not is_drilling and Int(sheet.era) >= Int(game.top.later()) {
+              <Hatching sheet={sheet} pose={game.poses[Int(sheet.era)]}/>
+            }
           </g>
         }
         <Grid/>

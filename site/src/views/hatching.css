@@ -1,0 +1,8 @@
+.hatching { fill: none; transition: opacity .35s; opacity: var(--hatching-strength, 1) }
+
+/* The strokes are bolder on a small glass, where they would otherwise be under a pixel wide. */
+line { stroke: color-mix(in srgb, var(--ink) 70%, black); stroke-width: 8 }
+
+@container (width < 36rem) or (height < 26rem) {
+  line { stroke-width: 14 }
+}
