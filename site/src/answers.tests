@@ -2,9 +2,10 @@
 import random { Rng }
 import ./rules/pins { Pin }
 import ./rules/plan { Era, old_eras }
-import ./rules/pose { Pose, point }
+import ./rules/pose { Pose, Segment, point }
 import ./rules/progress { Progress }
 import ./rules/sheet { Puzzle }
+import ./rules/survival { surviving_walls }
 
 pub fn true_pins(puzzle: Puzzle, era: Era) -> List<Pin> {
   var pins = List<Pin>()
@@ -26,6 +27,10 @@ pub fn possible_pins(puzzle: Puzzle, era: Era) -> List<Pin> {
   }
 
   pins
+}
+
+pub fn surviving_lines(puzzle: Puzzle, era: Era) -> List<Segment> {
+  surviving_walls(puzzle.house.plan(era), puzzle.house.plan(era.later())).map(it => it.diagonal())
 }
 
 // Each sheet is left anywhere that a hand could leave it, and then given a few pins at random.

@@ -41,6 +41,14 @@ pub fn shortest_turn(degrees: F64) -> F64 { (degrees + 180.0).floor_mod(360.0) -
 
 pub data Segment { from: Point, to: Point }
 
+pub fn Segment.run(self) -> Point { @to - @from }
+pub fn Segment.length(self) -> F64 { @run().length() }
+pub fn Segment.at(self, fraction: F64) -> Point { @from.mix(@to, fraction) }
+
+pub fn Segment.moved(self, pose: Pose) -> Segment {
+  Segment { from: pose.apply(@from), to: pose.apply(@to) }
+}
+
 // An upright box, from its top left corner to its bottom right.
 pub data Bounds { low: Point, high: Point }
 
