@@ -29,6 +29,13 @@ pub fn possible_pins(puzzle: Puzzle, era: Era) -> List<Pin> {
   pins
 }
 
+// These are all the sets of the pins in which no feature has two.
+pub fn pin_sets(pins: [Pin]) -> List<List<Pin>> {
+  first = pins.first() else return [[]]
+  others = pins[1..].filter(pin => pin.above != first.above and pin.below != first.below)
+  pin_sets(others).map(rest => rest + [first]) + pin_sets(pins[1..])
+}
+
 pub fn surviving_lines(puzzle: Puzzle, era: Era) -> List<Segment> {
   surviving_walls(puzzle.house.plan(era), puzzle.house.plan(era.later())).map(it => it.diagonal())
 }

@@ -93,3 +93,18 @@ pub fn lines(tab: BrowserTab, selector: Str) -> List<Text> {
     tab.attribute(css("{selector}:nth-of-type({i + 1})"), "d") else panic("it's a path")
   })
 }
+
+pub fn reads(tab: BrowserTab, percent: Int) -> Bool {
+  tab.texts(css(".agreement")) == ["Walls agree: {percent}%"]
+}
+
+pub fn set_dials(tab: BrowserTab, degrees: Int, percent: Int) {
+  tab.type("Turn", "{degrees}")
+  tab.type("Scale", "{percent}")
+}
+
+// This leaves the first house's 1908 plan just over a meter above its true place.
+pub fn bring_near(tab: BrowserTab) {
+  set_dials(tab, -10, 132)
+  press_keys(tab, "left ".repeat(23) + "down down")
+}

@@ -1,16 +1,8 @@
-import ./answers { possible_pins, true_pins }
+import ./answers { pin_sets, possible_pins, true_pins }
 import ./builder/builder { build, house_count }
-import ./rules/pins { Pin }
 import ./rules/plan { old_eras }
 import ./rules/progress { Progress }
 import ./rules/stack { lay }
-
-// These are all the sets of the pins in which no feature has two.
-fn pin_sets(pins: [Pin]) -> List<List<Pin>> {
-  first = pins.first() else return [[]]
-  others = pins[1..].filter(pin => pin.above != first.above and pin.below != first.below)
-  pin_sets(others).map(rest => rest + [first]) + pin_sets(pins[1..])
-}
 
 test "in every house, advice that names a true pin warns that it may be one" {
   set_time_limit(120s)

@@ -1,8 +1,10 @@
 import random
-import ../answers { surviving_lines }
+import ../answers { pin_sets, possible_pins, surviving_lines, true_pins }
 import ../builder/builder { build, house_count }
 import ./plan { old_eras }
 import ./pose { point }
+import ./progress { Progress }
+import ./stack { lay }
 
 fn wall(x: F64, y: F64, to_x: F64, to_y: F64) -> Segment {
   Segment { from: point(x, y), to: point(to_x, to_y) }
@@ -37,6 +39,22 @@ test "a wall can agree with any other, whichever way that ran, and counts once i
   expect percent_agreeing(corner, Pose { degrees: 90.0, shift: point(0.0, 1500.0) }) == 50
   expect percent_agreeing(one_wall + [wall(-500.0, 40.0, 500.0, 40.0)], slid(0.0, 35.0)) == 50
   expect percent_agreeing(one_wall + [wall(-500.0, 40.0, 500.0, 40.0)], slid(0.0, 20.0)) == 100
+}
+
+test "in every house, a settled sheet reads 100%, and two or more pins with a false one never do" {
+  set_time_limit(120s)
+  puzzle = build(each(1..=house_count))
+  for era in old_eras {
+    (walls, sound) = (surviving_lines(puzzle, era), true_pins(puzzle, era))
+    for pins in pin_sets(possible_pins(puzzle, era)).filter(pins => pins.size >= 2) {
+      var progress = Progress {}
+      for pin in pins { expect progress.on(era).pins.add(pin, puzzle.house, era) }
+      fit = lay(puzzle, progress)[Int(era)].fit
+      percent = percent_agreeing(walls, fit.pose.after(puzzle.sheet(era).survey))
+      if fit.is_settled() { expect percent == 100 }
+      if not pins.all(pin => sound.has(pin)) { expect percent < 100 }
+    }
+  }
 }
 
 // The rest is a slow model, which asks the ticket's question of a point every two centimeters or

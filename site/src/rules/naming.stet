@@ -5,7 +5,7 @@ import ./ground { Rect }
 // A ring is singled out if it's chosen, pointed at or reached by the keyboard.
 pub data Label { ring: Rect, width: Int, height: Int, is_singled_out: Bool = false }
 
-// The `fixtures` are the pins' heads, the flag and the count of lit cells.
+// The `fixtures` are the pins' heads, the flag, the count of lit cells and the walls' figure.
 pub data Scene { glass: Rect, fixtures: List<Rect>, labels: List<Label> }
 
 spec fn are_apart(a: Rect, b: Rect) -> Bool {

@@ -182,7 +182,7 @@ test "after careless play, every ring, target and flag is in view on a wide scre
 fn shows_flag(tab: BrowserTab) -> Bool {
   flag = tab.bounding_box(css(".flag"))
   holds(tab.bounding_box(css(".glass")), flag)
-    and not flag.overlaps(tab.bounding_box(css(".light-count")))
+    and not tab.bounding_boxes(css(".light-count, .agreement")).any(other => flag.overlaps(other))
 }
 
 test "on a phone, the flag on the first house's sundial can be read to its end" {

@@ -1,6 +1,7 @@
 // What's on the table, and the moves that a player can make.
 import widgets/toasts
 import ../builder/builder
+import ../rules/agreement { agreeing_stretches, percent_agreeing }
 import ../rules/ground { Cell }
 import ../rules/handling { freedom_with }
 import ../rules/pins { Pin }
@@ -42,6 +43,14 @@ pub live sheet_beneath = @puzzle.sheet(@top.later())
 
 // These are on the ground, so they're the same for the top sheet and the one beneath.
 pub live survivors = surviving_walls(@top_sheet.plan, @sheet_beneath.plan).map(it => it.diagonal())
+
+// Like the errors, this is for the sheet at rest, so that a glide can't misjudge its pins.
+pub live agreement = percent_agreeing(@survivors, @top_layer.fit.pose.after(@top_sheet.survey))
+
+live table_to_ground = @layers[Int(@top.later())].pose.after(@sheet_beneath.survey).inverse()
+
+pub live lit_walls =
+  agreeing_stretches(@survivors, @table_to_ground.after(@drawn_pose).after(@top_sheet.survey))
 
 // The pins that are shown join like to like, wherever they came from.
 tested claim every pin in @work.pins.all {

@@ -16,7 +16,7 @@ const rim = 2
 // A ring is on the top sheet, or the one beneath.
 pub type RingId = above(FeatureId) | below(FeatureId)
 
-pub type Part = glass | light_count | head | flag | ring(RingId) | name(RingId)
+pub type Part = glass | light_count | agreement | head | flag | ring(RingId) | name(RingId)
 
 // Each box is in pixels, from the part's anchor or the corner of the glass.
 var measured = Map<Part, Bounds>()
@@ -41,7 +41,7 @@ live heads = game.work.pins.all.map(pin => pixel_of(camera.head_of(pin)))
 
 live scene = Scene {
   glass: @glass.grown(-rim),
-  fixtures: [rect_of(:light_count, origin)]
+  fixtures: [rect_of(:light_count, origin), rect_of(:agreement, origin)]
     + @heads.map(at => rect_around(:head, at))
     + flag_rects(),
   labels: @rings.map(ring => label_of(ring)),

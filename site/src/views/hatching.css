@@ -6,3 +6,7 @@ line { stroke: color-mix(in srgb, var(--ink) 70%, black); stroke-width: 8 }
 @container (width < 36rem) or (height < 26rem) {
   line { stroke-width: 14 }
 }
+
+/* A lit cell is a patch of amber, so a lit wall is a white line with a cold edge. */
+.agreeing { stroke: #00b8d9 }
+.filament { stroke: white }

@@ -1,4 +1,4 @@
-// Marks the walls that survived, on the top sheet and the one beneath.
+// Marks the walls that survived, on the top sheet and the one beneath, and lights those that agree.
 import ../art/paths { line, transform }
 import ../rules/pose { Pose }
 import ../rules/sheet { Sheet }
@@ -39,6 +39,11 @@ pub view Hatching(sheet: Sheet, pose: Pose) {
         stroke="url(#strokes-{id})"
         stroke-width={F64(sheet.era.wall_thickness) + 2.0 * overhang * unit}
       />
+    }
+    if sheet.era == game.top {
+      lit = game.lit_walls.map(line).join("")
+      <path class="agreeing" d={lit} stroke-width={46.0 * unit}/>
+      <path class="filament" d={lit} stroke-width={18.0 * unit}/>
     }
   </g>
 }

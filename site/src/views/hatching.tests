@@ -1,6 +1,6 @@
 import test_tabs { BrowserTab, css, open_tab, wait }
 import ../builder/builder { build }
-import ../playing { lines }
+import ../playing { bring_near, holds, lines, pin_namesakes, pin_pairs, placing, reads, set_dials }
 import ../rules/plan { old_eras }
 import ../rules/survival { surviving_walls }
 
@@ -33,7 +33,7 @@ test "each tab hatches what its own two sheets share, and the Shaft tab nothing"
   }
 
   tab.click(css("#tab-shaft"))
-  expect tab.count(css(".hatched")) == 0
+  expect tab.count(css(".hatched, .agreeing, .agreement")) == 0
 }
 
 fn number(tab: BrowserTab, selector: Str, name: Str) -> F64 {
@@ -57,4 +57,54 @@ test "on a small phone, the strokes are apart and stand out from the wall, at an
       expect pitch * pixels_per_cm > 5.0 and (band - thickness) / 2.0 * pixels_per_cm > 4.0
     }
   }
+}
+
+fn lit_walls(tab: BrowserTab) -> List<Text> {
+  path = tab.attribute(css(".top .agreeing"), "d") else panic("it's drawn")
+  path.replace("M", ";M").split(';').list()[1..].map(it => copy it).sorted()
+}
+
+test "at first no wall is lit, and on a small phone the figure and the count are whole" {
+  tab = open_tab("/?house=1")
+  tab.resize(320, 700)
+  expect lit_walls(tab).is_empty() and reads(tab, 0)
+  (glass, names) = (tab.bounding_box(css(".glass")), tab.bounding_boxes(css(".ring span")))
+  [count, figure] = tab.bounding_boxes(css(".light-count, .agreement")) else panic("both show")
+  expect holds(glass, count) and holds(glass, figure) and not count.overlaps(figure)
+  expect not names.any(name => name.overlaps(count) or name.overlaps(figure))
+}
+
+// The sheet is about 107 cm too high, so the bottom wall and the top 77 cm of each of the others
+// miss.
+test "just the stretches that agree are lit" {
+  set_time_limit(120s)
+  tab = open_tab("/?house=1")
+  bring_near(tab)
+  expect reads(tab, 61) and tab.count(css(".agreeing")) == 1
+  expect lit_walls(tab)
+    == ["M-60.0 157.7L-60.0 1260.0", "M1309.0 156.9L1309.0 1260.0", "M1860.0 156.7L1860.0 489.0"]
+}
+
+test "the lit walls follow a glide, while the figure is for where the pins put the sheet" {
+  tab = open_tab("/?house=1")
+  pin_namesakes(tab, ["Stair"])
+  tab.click("Well, 1908")
+  tab.click("Well, 2027")
+  expect lit_walls(tab).is_empty() and reads(tab, 100)
+  wait(1s)
+  expect lit_walls(tab) == lines(tab, ".top .hatched").sorted() and reads(tab, 100)
+}
+
+test "the figure and the lit walls go by the sheet beneath, wherever that lies" {
+  set_time_limit(120s)
+  tab = open_tab("/?house=1")
+  tab.click(css("#tab-1816"))
+  pin_pairs(tab, :regency, [("Well", "Well"), ("Pillar a", "Pillar")])
+  expect reads(tab, 100)
+  before = placing(tab)
+  tab.click(css("#tab-1908"))
+  set_dials(tab, 40, 200)
+  tab.click(css("#tab-1816"))
+  expect reads(tab, 100) and placing(tab) != before
+  expect lit_walls(tab) == lines(tab, ".top .hatched").sorted()
 }

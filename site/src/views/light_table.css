@@ -65,17 +65,27 @@ svg { display: block; width: 100%; overflow: visible; outline: none; isolation: 
 .thread { stroke: #cc2222; stroke-width: 7; stroke-linecap: round; stroke-dasharray: 18 16 }
 .spring { fill: none; stroke: var(--strain); stroke-width: 8; stroke-linejoin: round }
 
-.light-count {
-  position: absolute;
-  inset: .6rem auto auto .6rem;
+/* It isn't positioned, so that its two lines are measured from the corner of the glass. */
+.readouts {
+  display: flex;
+  flex-wrap: wrap;
+  gap: 2px;
+  justify-content: space-between;
+  padding: .6rem;
+  pointer-events: none;
+}
+
+.light-count, .agreement {
+  position: relative;
   margin: 0;
   padding: .2em .8em;
   border-radius: 1em;
   background: #241d14e0;
   color: #ffe2a1;
   font-size: clamp(.68rem, 2cqmin, .85rem);
-  pointer-events: none;
 }
+
+.agreement { color: #b8f1fb; font-variant-numeric: tabular-nums }
 
 .light-count::before { content: "■ " / ""; color: #ffb914 }
 

@@ -65,9 +65,21 @@ pub view LightTable() {
       </svg>
       if not is_drilling { <Markers/> }
     </div>
-    <p class="light-count" on.mount={names.measure(:light_count, element)}>
-      "Light gets through {game.lit.size.with_noun("cell", "cells")}"
-    </p>
+    <div class="readouts">
+      <p class="light-count" on.mount={names.measure(:light_count, element)}>
+        "Light gets through {game.lit.size.with_noun("cell", "cells")}"
+      </p>
+      if not is_drilling {
+        // The key has it measured again when it may have moved, which needn't change its size.
+        <p
+          key={(names.glass, game.lit.size)}
+          class="agreement"
+          on.mount={names.measure(:agreement, element)}
+        >
+          "Walls agree: {game.agreement}%"
+        </p>
+      }
+    </div>
   </div>
 }
 

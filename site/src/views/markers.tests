@@ -17,7 +17,7 @@ fn boxes(tab: BrowserTab, target: Str) -> List<BoundingBox> {
 }
 
 fn fixtures(tab: BrowserTab) -> List<BoundingBox> {
-  boxes(tab, css(".glass .head, .flag, .light-count"))
+  boxes(tab, css(".glass .head, .flag, .light-count, .agreement"))
 }
 
 fn expect_names_apart_on_the_glass(tab: BrowserTab) {
