@@ -1,6 +1,7 @@
-import test_tabs { css, open_tab }
+import test_tabs { css, open_tab, wait }
 import ./art/symbols { symbol }
-import ./playing { pin_namesakes, pin_pairs }
+import ./playing { advises, pin_namesakes, pin_pairs, reads }
+import ./rules/plan { Era }
 
 with test_tabs
 
@@ -61,6 +62,51 @@ test "among three pins that disagree, the advice is to add another or try each" 
   expect tab.texts(css(".error")) == ["87 cm", "145 cm", "182 cm"]
   expect tab.texts(css(".advice")) == [
     "Pin 3 is the furthest out. But a false pin drags true ones with it, so add another, or try "
+      + "pulling each in turn.",
+  ]
+}
+
+test "the walls show up a false second pin and bear out a true one, but only a third settles" {
+  set_time_limit(120s)
+  tab = open_tab("/?house=1")
+  pin_namesakes(tab, ["Stair", "Sundial"])
+  expect reads(tab, 0)
+  expect advises(tab, "The walls disagree, so at least one of these pins is false.")
+  tab.click("Pull pin 2")
+  wait(1s)
+  pin_namesakes(tab, ["Well"])
+  expect reads(tab, 100) and advises(tab, "The walls agree with these two pins. Pin a third.")
+  expect tab.texts(css("#tab-1908 small")) == ["Two pins"]
+  pin_namesakes(tab, ["Pillar"])
+  expect reads(tab, 100) and tab.texts(css("#tab-1908 small")) == ["Settled"]
+  tab.click(css("#tab-shaft"))
+  expect tab.count(css(".hatched, .agreeing, .agreement")) == 0
+}
+
+test "two true pins and two false ones can both leave the walls partly agreeing" {
+  set_time_limit(120s)
+  (house, era, pairs, percent) = each(
+    (38, Era.regency, [("Yew", "Yew"), ("Pond a", "Pond")], 71),
+    (47, Era.jacobean, [("Oven a", "Oven c"), ("Oven b", "Oven b")], 70),
+  )
+
+  tab = open_tab("/?house={house}")
+  tab.click(css("#tab-{era.year}"))
+  pin_pairs(tab, era, pairs)
+  expect reads(tab, percent)
+  expect advises(tab, "The walls only partly agree. Pin a third to test these two.")
+}
+
+test "walls that mostly agree don't excuse three pins that disagree" {
+  set_time_limit(120s)
+  tab = open_tab("/?house=8")
+  tab.click(css("#tab-1724"))
+  pin_pairs(tab, :georgian, [("Pillar", "Pillar"), ("Oven b", "Oven a"), ("Pond", "Pond")])
+  expect reads(tab, 91) and tab.texts(css("#tab-1724 small")) == ["Pins disagree"]
+  expect tab.texts(css(".error")) == ["261 cm", "96 cm", "166 cm"]
+  expect tab.texts(css(".flagged .head")) == ["1"]
+  expect tab.texts(css(".advice")) == [
+    "Pin 1 is the furthest out. But a false pin drags true ones with it, so add another, or try "
       + "pulling each in turn.",
   ]
 }

@@ -108,3 +108,5 @@ pub fn bring_near(tab: BrowserTab) {
   set_dials(tab, -10, 132)
   press_keys(tab, "left ".repeat(23) + "down down")
 }
+
+pub fn advises(tab: BrowserTab, words: Str) -> Bool { tab.texts(css(".advice p")) == [words] }

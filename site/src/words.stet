@@ -1,5 +1,6 @@
 // What the page says about the state of play.
 import ./builder/builder { HouseNumber }
+import ./rules/agreement { Percent }
 import ./rules/fit { Fit, strain_of }
 import ./rules/handling { Freedom }
 import ./rules/plan { Era, Kind }
@@ -43,12 +44,12 @@ pub fn standing_of(fit: Fit) -> Standing {
   }
 }
 
-pub fn advice(fit: Fit, era: Era) -> Text {
+pub fn advice(fit: Fit, era: Era, agreement: Percent) -> Text {
   worst = fit.flagged else return first_step(era)
   match standing_of(fit) {
     :loose | :hinged =>
       "One pin is a hinge. Pin a second, and the sheet will turn and scale to fit."
-    :untested => "Two pins can fit even when they're wrong. Do the walls line up? Pin a third."
+    :untested => two_pin_advice(agreement)
     :settled => "The pins agree, and the walls that survived now lie on top of each other."
     :strained => "Pin {worst + 1} is the furthest out. " + remedy(fit.errors_mm.size)
   }
@@ -56,6 +57,12 @@ pub fn advice(fit: Fit, era: Era) -> Text {
 
 fn first_step(era: Era) -> Text {
   "Choose a ringed feature of {era.year} that you can also see on the {era.later().year} plan."
+}
+
+table two_pin_advice(agreement: Percent) -> Str {
+  80..    => "The walls agree with these two pins. Pin a third."
+  50..=79 => "The walls only partly agree. Pin a third to test these two."
+  else    => "The walls disagree, so at least one of these pins is false."
 }
 
 table remedy(pin_count: Int) -> Str {

@@ -1,17 +1,26 @@
-import ./answers { pin_sets, possible_pins, true_pins }
+import ./answers { pin_sets, possible_pins, surviving_lines, true_pins }
 import ./builder/builder { build, house_count }
+import ./rules/agreement { percent_agreeing }
+import ./rules/pins { Pin }
 import ./rules/plan { old_eras }
 import ./rules/progress { Progress }
+import ./rules/sheet { Puzzle }
 import ./rules/stack { lay }
+
+fn advice_for(puzzle: Puzzle, era: Era, pins: [Pin]) -> Text {
+  var progress = Progress {}
+  for pin in pins { expect progress.on(era).pins.add(pin, puzzle.house, era) }
+  fit = lay(puzzle, progress)[Int(era)].fit
+  placing = fit.pose.after(puzzle.sheet(era).survey)
+  advice(fit, era, percent_agreeing(surviving_lines(puzzle, era), placing))
+}
 
 test "in every house, advice that names a true pin warns that it may be one" {
   set_time_limit(120s)
   puzzle = build(each(1..=house_count))
   for era in old_eras {
     for pins in pin_sets(possible_pins(puzzle, era)) {
-      var progress = Progress {}
-      for pin in pins { expect progress.on(era).pins.add(pin, puzzle.house, era) }
-      words = advice(lay(puzzle, progress)[Int(era)].fit, era)
+      words = advice_for(puzzle, era, pins)
       for i, pin in pins {
         if true_pins(puzzle, era).has(pin) and words.contains("Pin {i + 1} ") {
           expect words.contains("true one")
@@ -19,4 +28,24 @@ test "in every house, advice that names a true pin warns that it may be one" {
       }
     }
   }
+}
+
+test "in every house, two pins aren't said to agree if one is false, or to disagree if both are true" {
+  set_time_limit(120s)
+  puzzle = build(each(1..=house_count))
+  for era in old_eras {
+    for pins in pin_sets(possible_pins(puzzle, era)).filter(pins => pins.size == 2) {
+      words = advice_for(puzzle, era, pins)
+      if pins.all(pin => true_pins(puzzle, era).has(pin)) {
+        expect words.starts_with("The walls agree") or words.starts_with("The walls only partly")
+      } else {
+        expect not words.starts_with("The walls agree")
+      }
+    }
+  }
+}
+
+test "the advice on two pins changes at 50% and at 80%" {
+  expect [0, 49, 50, 79, 80, 100].map(percent => copy two_pin_advice(percent).words().list()[2])
+    == ["disagree,", "disagree,", "only", "only", "agree", "agree"]
 }

@@ -50,7 +50,7 @@ test "a sheet that two false pins throw off the table can still take a third" {
   set_time_limit(120s)
   tab = open_thrown_sheet()
   tab.resize(each(1280, 320), 800)
-  expect tab.has_text(css(".advice"), "Pin a third") and count_in_reach(tab, ".ring") == 7
+  expect tab.has_text(css(".advice"), "The walls disagree") and count_in_reach(tab, ".ring") == 7
   tab.click("Chimney, 1816")
   expect count_in_reach(tab, ".target") == 7
   click_each(tab, ["Cancel", "Stair, 1816", "Stair, 1908"])

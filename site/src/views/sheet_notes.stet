@@ -52,7 +52,7 @@ view Advice() {
       if game.picked is some(id) {
         {second_half_advice(game.top_sheet.plan.features[id].kind, game.sheet_beneath)}
       } else {
-        {advice(game.top_layer.fit, game.top)}
+        {advice(game.top_layer.fit, game.top, game.agreement)}
       }
     </p>
     if game.picked is not none {
