@@ -55,6 +55,11 @@ pub fn advice(fit: Fit, era: Era, agreement: Percent) -> Text {
   }
 }
 
+pub table close_advice(agreement: Percent) -> Str {
+  100  => "The walls agree. Pin the features that lie on top of each other."
+  else => "The walls are close."
+}
+
 fn first_step(era: Era) -> Text {
   "Choose a ringed feature of {era.year} that you can also see on the {era.later().year} plan."
 }

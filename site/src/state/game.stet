@@ -8,6 +8,7 @@ import ../rules/pins { Pin }
 import ../rules/plan { Era, FeatureId, old_eras }
 import ../rules/pose { Pose }
 import ../rules/progress { Move, as_dealt }
+import ../rules/snapping { snapped_pose }
 import ../rules/stack
 import ../rules/survival { surviving_walls }
 import ../words { mismatch }
@@ -47,10 +48,15 @@ pub live survivors = surviving_walls(@top_sheet.plan, @sheet_beneath.plan).map(i
 // Like the errors, this is for the sheet at rest, so that a glide can't misjudge its pins.
 pub live agreement = percent_agreeing(@survivors, @top_layer.fit.pose.after(@top_sheet.survey))
 
-live table_to_ground = @layers[Int(@top.later())].pose.after(@sheet_beneath.survey).inverse()
+live pose_beneath = @layers[Int(@top.later())].pose
+live table_to_ground = @pose_beneath.after(@sheet_beneath.survey).inverse()
 
 pub live lit_walls =
   agreeing_stretches(@survivors, @table_to_ground.after(@drawn_pose).after(@top_sheet.survey))
+
+live snapped = snapped_pose(@top_sheet, @work.pins, @top_layer, @sheet_beneath, @pose_beneath, @survivors)
+
+pub live is_close = @snapped is not none
 
 // The pins that are shown join like to like, wherever they came from.
 tested claim every pin in @work.pins.all {
@@ -59,7 +65,7 @@ tested claim every pin in @work.pins.all {
 
 // These are where the two sheets' features are on the table.
 pub live marks_above = @top_sheet.marks.map(mark => @drawn_pose.apply(mark))
-pub live marks_below = @sheet_beneath.marks.map(mark => @layers[Int(@top.later())].pose.apply(mark))
+pub live marks_below = @sheet_beneath.marks.map(mark => @pose_beneath.apply(mark))
 
 // This is the top sheet's half of a pin that's waiting for its other half.
 pub var picked: FeatureId? = none
@@ -93,6 +99,17 @@ pub fn drill(cell: Cell) { saves.save_hole(@puzzle.house, cell) }
 pub fn move_to(pose: Pose) {
   if @freedom == :fixed { return }
   glide.finish()
+  make(:place(pose))
+}
+
+pub fn snap() {
+  // It's a move by hand, which changes no pin, as `Progress.make` claims.
+  claim before saves.save_move(_, _, move) { move is :place(_) }
+
+  // Another tab may have pinned this sheet, or moved the one beneath.
+  saves.catch_up()
+  pose = @snapped else return
+  glide.set_off(@drawn_pose)
   make(:place(pose))
 }
 

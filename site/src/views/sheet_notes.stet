@@ -5,7 +5,7 @@ import ../rules/fit { largest_scale, smallest_scale }
 import ../rules/pose { Pose, shortest_turn }
 import ../state/game
 import ../state/saves
-import ../words { advice, archive_notes, handling_tip, second_half_advice }
+import ../words { advice, archive_notes, close_advice, handling_tip, second_half_advice }
 import ./help { Brief }
 import ./pin_list { PinList }
 
@@ -51,12 +51,16 @@ view Advice() {
     <p role="status">
       if game.picked is some(id) {
         {second_half_advice(game.top_sheet.plan.features[id].kind, game.sheet_beneath)}
+      } else if game.is_close {
+        {close_advice(game.agreement)}
       } else {
         {advice(game.top_layer.fit, game.top, game.agreement)}
       }
     </p>
     if game.picked is not none {
       <button on.click={game.pick(none)}>"Cancel"</button>
+    } else if game.is_close and game.agreement < 100 {
+      <button class="primary" on.click={snap()}>"Snap to the walls"</button>
     } else if game.top_layer.fit.is_settled() {
       <button class="primary" on.click={go_on()}>
         match game.next_stage {
@@ -66,6 +70,12 @@ view Advice() {
       </button>
     }
   </div>
+}
+
+// The button goes, so the keyboard is taken to the table.
+fn snap() {
+  game.snap()
+  Window.focus("table")
 }
 
 fn go_on() {

@@ -1,0 +1,110 @@
+import json
+import test_tabs { BrowserTab, css, open_tab, wait }
+import ../builder/builder { build }
+import ../playing {
+  advises, bring_near, light_table, pin_namesakes, placing, press_keys, reads, set_dials,
+  wipe_sheet,
+}
+import ../rules/pins { Pin }
+import ../rules/pose { point }
+import ../rules/progress { Progress }
+
+with test_tabs
+
+const snap_button = "Snap to the walls"
+const agreed = "The walls agree. Pin the features that lie on top of each other."
+
+test "the arrows bring a sheet close, the button snaps it, and it can be moved away again" {
+  set_time_limit(300s)
+  tab = open_tab("/?house=1")
+  tab.set_frame_rate(5)
+  bring_near(tab)
+  expect reads(tab, 61) and not tab.is_visible(snap_button)
+  press_keys(tab, "down")
+  wait(1s)
+  expect reads(tab, 63) and advises(tab, "The walls are close.")
+  expect placing(tab) == "translate(985.0 775.0) rotate(-10.00) scale(1.3200)"
+  tab.press_in(snap_button, "enter")
+  expect tab.is_focused(light_table)
+  wait(1s)
+  for _ in 0..2 {
+    expect reads(tab, 100) and advises(tab, agreed) and not tab.is_visible(snap_button)
+    expect placing(tab) == "translate(989.3 854.4) rotate(-10.00) scale(1.3158)"
+    expect tab.is_visible("Light gets through 15 cells")
+    expect tab.texts(css("#tab-1908 small")) == ["Loose"]
+      and tab.is_enabled("Hint from the archive")
+    tab.reload()
+  }
+
+  // Four steps are exactly a meter.
+  press_keys(tab, "up up up up")
+  expect tab.is_visible(snap_button)
+  press_keys(tab, "up up")
+  wait(1s)
+  expect placing(tab) == "translate(989.3 704.4) rotate(-10.00) scale(1.3158)"
+}
+
+fn open_close_on_a_pin() -> BrowserTab {
+  tab = open_tab("/?house=1")
+  pin_namesakes(tab, ["Well"])
+  set_dials(tab, -8, 130)
+  tab
+}
+
+test "a sheet snaps about a true pin, and not about a false one" {
+  set_time_limit(120s)
+  tab = open_close_on_a_pin()
+  expect reads(tab, 35) and advises(tab, "The walls are close.")
+  tab.click(snap_button)
+  wait(1s)
+  expect tab.texts(css("#tab-1908 small, .error, .reading")) == ["One pin", "0 cm", "-10°", "132%"]
+  expect reads(tab, 100) and advises(tab, agreed) and tab.texts(css(".ends")) == ["Well → Well"]
+
+  wipe_sheet(tab)
+  wait(1s)
+  pin_namesakes(tab, ["Sundial"])
+  set_dials(tab, -10, 132)
+  expect reads(tab, 38) and not tab.is_visible(snap_button)
+  expect advises(tab, "One pin is a hinge. Pin a second, and the sheet will turn and scale to fit.")
+}
+
+test "a chosen ring's advice comes before the walls'" {
+  set_time_limit(120s)
+  tab = open_close_on_a_pin()
+  tab.click("Stair, 1908")
+  expect advises(tab, "Now choose the same stair on the 2027 plan.")
+  expect tab.texts(css(".advice button")) == ["Cancel"]
+  tab.click("Cancel")
+  expect tab.texts(css(".advice button")) == [snap_button]
+}
+
+test "a snap goes by what another tab has saved, even if this one hadn't heard" {
+  set_time_limit(120s)
+  tab = open_close_on_a_pin()
+
+  // The other tab has pulled the well's pin, and pinned the sundial, which is false.
+  var work = Progress {}
+  work.make(build(1).house, :edwardian, :pin(Pin { above: 5, below: 6 }, Pose {}))
+  saved = "[[1,{json.encode(work)}]]"
+  tab.store(:local, "houses", saved, is_heard: false)
+  tab.click(snap_button)
+  expect tab.stored(:local, "houses") == saved and tab.texts(css(".ends")) == ["Sundial → Sundial"]
+}
+
+test "the keyboard keeps its place when another tab's move takes the button away" {
+  set_time_limit(120s)
+  tab = open_close_on_a_pin()
+  tab.focus(snap_button)
+  tab.store(:local, "houses", "[]")
+  expect not tab.is_visible(snap_button) and tab.count(css(".desk:focus-within")) == 1
+}
+
+test "a sheet still snaps when the browser can't save" {
+  set_time_limit(120s)
+  tab = open_tab("/?house=1")
+  tab.set_storage_full(true)
+  pin_namesakes(tab, ["Well"])
+  set_dials(tab, -8, 130)
+  tab.click(snap_button)
+  expect reads(tab, 100) and tab.texts(css(".ends")) == ["Well → Well"]
+}
