@@ -14,6 +14,7 @@ const grip_reach = 26.0
 
 var pointers = gestures.Pointers.new()
 var holds_corner = false
+var was_dragged = false
 
 pub live is_down = @pointers.count() > 0
 
@@ -22,6 +23,7 @@ task let_go {
   restart on saves.number, game.stage
 
   @pointers = gestures.Pointers.new()
+  @was_dragged = false
 }
 
 fn centimeters_per_pixel(event: PointerEvent) -> F64 { table_top.size().x / event.width }
@@ -41,6 +43,7 @@ pub fn press(event: PointerEvent) {
 pub fn move(event: PointerEvent) {
   motion = @pointers.move(event) else return
   if game.stage == :drilling { return }
+  @was_dragged = true
   step = point(motion.dx, motion.dy) * centimeters_per_pixel(event)
   pose = game.top_layer.pose
   if motion.pointer_count == 1 and (@holds_corner or game.freedom == :hinged) {
@@ -53,6 +56,13 @@ pub fn move(event: PointerEvent) {
 
 pub fn lift(event: PointerEvent) {
   is_tap = @pointers.lift(event)
+
+  // A pinch isn't let go until its last finger lifts.
+  if @was_dragged and not @is_down {
+    @was_dragged = false
+    game.snap()
+  }
+
   if not is_tap { return }
   match game.stage {
     :pinning(_) => game.pick(none)
@@ -60,7 +70,10 @@ pub fn lift(event: PointerEvent) {
   }
 }
 
-pub fn cancel(event: PointerEvent) { @pointers.cancel(event) }
+pub fn cancel(event: PointerEvent) {
+  @pointers.cancel(event)
+  @was_dragged = false
+}
 
 pub fn press_key(event: KeyEvent) {
   if event.alt or event.ctrl or event.meta { return }  // Shortcuts belong to the browser.

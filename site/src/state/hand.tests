@@ -1,6 +1,11 @@
-import test_tabs { css, open_tab }
+import json
+import test_tabs { BrowserTab, css, open_tab, wait }
+import ../art/paths { transform }
 import ../builder/builder { build }
-import ../playing { drag, light_table, pin_namesakes, placing }
+import ../playing {
+  advises, bring_near, drag, light_table, pin_namesakes, placing, reads, set_dials,
+}
+import ../rules/progress { Progress }
 
 with test_tabs
 
@@ -87,4 +92,104 @@ test "each key that works the table does so only when it isn't part of a shortcu
       expect ((placing(tab), tab.screen()) == before) == (held != "")
     }
   }
+}
+
+// This is where the first house's 1908 plan belongs.
+const true_placing = "translate(989.3 854.4) rotate(-10.00) scale(1.3158)"
+
+test "a close sheet doesn't snap while it's held, and glides into place when it's let go" {
+  set_time_limit(300s)
+  tab = open_tab("/?house=1")
+  tab.set_frame_rate(10)
+  bring_near(tab)
+  tab.point_at(light_table, 200.0, 500.0)
+  tab.pointer_down()
+  tab.point_at(light_table, 200.0, 550.0)
+  wait(1s)
+  held = placing(tab)
+  expect reads(tab, 65) and held == "translate(985.0 800.0) rotate(-10.00) scale(1.3200)"
+  tab.pointer_up()
+  wait(300ms)
+  expect placing(tab) != held and placing(tab) != true_placing
+  wait(1s)
+  expect reads(tab, 100) and placing(tab) == true_placing
+
+  // A drag that ends more than a meter out is left there.
+  drag(tab, point(200.0, 500.0), point(200.0, 350.0))
+  wait(1s)
+  expect placing(tab) == "translate(989.3 704.4) rotate(-10.00) scale(1.3158)"
+}
+
+fn open_with(work: Progress) -> BrowserTab {
+  tab = open_tab("/?house=1")
+  tab.set_reduced_motion(true)
+  tab.store(:local, "houses", "[[1,{json.encode(work)}]]")
+  tab
+}
+
+fn open_close() -> BrowserTab {
+  var work = Progress {}
+  work.on(:edwardian).resting = Pose { shift: point(985.0, 800.0), degrees: -10.0, scale: 1.32 }
+  open_with(work)
+}
+
+test "a tap doesn't snap a close sheet, nor does a canceled drag, or a tap after that" {
+  set_time_limit(120s)
+  tab = open_close()
+  drag(tab, point(200.0, 500.0), point(200.0, 500.0))
+  expect advises(tab, "The walls are close.")
+  tab.finger_down(light_table, 200.0, 500.0)
+  tab.finger_move(light_table, 200.0, 800.0)
+  tab.finger_move(light_table, 200.0, 490.0)
+  tab.cancel_touch()
+  for fingers in 0..=2 {
+    for finger in 1..=fingers {
+      tab.finger_down(light_table, 200.0, 300.0 * F64(finger), finger: finger)
+    }
+
+    for finger in 1..=fingers { tab.finger_up(finger: finger) }
+    expect placing(tab) == "translate(985.0 790.0) rotate(-10.00) scale(1.3200)"
+  }
+
+  expect advises(tab, "The walls are close.")
+}
+
+test "a pinch snaps a close sheet when its last finger lifts" {
+  set_time_limit(120s)
+  tab = open_close()
+  tab.finger_down(light_table, 0.0, 500.0)
+  tab.finger_down(light_table, 1800.0, 500.0, finger: 2)
+  tab.finger_move(light_table, 2100.0, 500.0, finger: 2)
+  tab.finger_move(light_table, 1820.0, 500.0, finger: 2)
+  tab.finger_up(finger: 2)
+  expect advises(tab, "The walls are close.")
+  tab.finger_up()
+  expect placing(tab) == true_placing
+}
+
+test "a sheet that's swung about a true pin snaps when it's let go, and a chosen ring stays chosen" {
+  set_time_limit(120s)
+  tab = open_tab("/?house=1")
+  pin_namesakes(tab, ["Well"])
+  set_dials(tab, -20, 130)
+  tab.click("Stair, 1908")
+
+  // Today's well is drawn at about (1400, 1430), so this turns the sheet by 9°.
+  drag(tab, point(400.0, 1430.0), point(412.0, 1274.0))
+  wait(1s)
+  expect reads(tab, 100) and tab.texts(css(".error, .reading")) == ["0 cm", "-10°", "132%"]
+  expect tab.count(css(".target")) == 7
+}
+
+test "a sheet snaps to the one beneath, wherever that lies" {
+  set_time_limit(120s)
+  var work = Progress {}
+  sheets = build(1).sheets
+  work.on(:edwardian).resting = Pose { shift: point(900.0, 600.0), degrees: 40.0, scale: 0.9 }
+  home = work.on(:edwardian).resting.after(sheets[1].survey).after(sheets[2].true_pose())
+  work.on(:regency).resting = Pose { ..home, shift: home.shift + point(300.0, 0.0) }
+  tab = open_with(work)
+  tab.click(css("#tab-1816"))
+  drag(tab, point(-200.0, 500.0), point(-450.0, 500.0))
+  expect reads(tab, 100) and placing(tab) == transform(home)
 }
