@@ -138,7 +138,12 @@ test "the first screen says what the job is, and the instructions open and close
   tab = open_tab("/")
   expect tab.has_text(css(".brief"), "Wren Court needs an elevator.")
   tab.click("How to play")
-  expect tab.count(css("dialog li")) == 4
+  expect tab.count(css("dialog li")) == 5
+  for words in ["Hatched walls survived", "“Walls agree”", "it snaps", "can be on a true pin"] {
+    expect tab.has_text(css("dialog"), words)
+  }
+
+  expect not tab.has_text(css("dialog"), "good guide")
   tab.click("Close")
   expect tab.count(css("dialog")) == 0
 }

@@ -36,6 +36,13 @@ view Instructions() {
       "drag a corner to turn and scale it."
     </li>
     <li>
+      <b>"Line up. "</b>
+      "Hatched walls survived from the top plan to the one beneath. They light up where they lie "
+      "together, and “Walls agree” says how much of them does. Let go of a sheet within a meter "
+      "of its place and it snaps there, unless it has a false pin or more than one. With the "
+      "arrows or dials, press “Snap to the walls”. It still takes pins to settle it."
+    </li>
+    <li>
       <b>"Pin. "</b>
       "Choose a ringed feature and then the same thing on the sheet beneath, or drag from one to "
       "the other. The sheet fits itself to its pins, and is settled once three or more all agree."
@@ -43,8 +50,7 @@ view Instructions() {
     <li>
       <b>"Doubt. "</b>
       "Wells get dug again, and trees are replanted. A false pin strains the rest, and the flag "
-      "marks the largest error. Among five pins that's a good guide, but among three it can "
-      "accuse a true one. Trust the walls."
+      "marks the largest error. It can be on a true pin, however many there are. Trust the walls."
     </li>
     <li>
       <b>"Drill. "</b>
