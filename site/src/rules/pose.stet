@@ -62,7 +62,9 @@ pub fn Bounds.around(points: [Point]) -> Bounds {
   Bounds { low, high }
 }
 
-pub fn Bounds.has(self, at: Point) -> Bool { @low.x <= at.x <= @high.x and @low.y <= at.y <= @high.y }
+pub fn Bounds.has(self, at: Point) -> Bool {
+  @low.x <= at.x <= @high.x and @low.y <= at.y <= @high.y
+}
 
 pub fn Bounds.touches(self, other: Bounds) -> Bool {
   shared = @high.min(other.high) - @low.max(other.low)

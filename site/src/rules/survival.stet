@@ -38,19 +38,30 @@ pub fn surviving_walls(older: Plan, later: Plan) -> List<Rect> {
     }
   }
 
-  later_lines = middle_lines(later)
-  var stretches = List<Rect>()
-  for line in middle_lines(older) {
-    for other in later_lines {
-      shared = line.overlap(other)
-      if is_stretch(shared) { add(edit stretches, shared) }
+  join_up(shared_pieces(middle_lines(older), middle_lines(later)))
+}
+
+fn middle_lines(plan: Plan) -> List<Rect> {
+  claim every line in result { line.left == line.right or line.top == line.bottom }
+  claim every a: Spot {
+    every b: Spot { joins(result, a, b) == has_wall(plan, a, b) }
+  }
+
+  plan.rooms.flat_map(room => room.sides())
+}
+
+fn shared_pieces(lines: [Rect], others: [Rect]) -> List<Rect> {
+  proved require every line in lines { line.left == line.right or line.top == line.bottom }
+
+  claim every piece in result { is_stretch(piece) }
+  claim every a: Spot {
+    every b: Spot {
+      a == b or joins(result, a, b) == (joins(lines, a, b) and joins(others, a, b))
     }
   }
 
-  stretches
+  lines.flat_map(line => others.map(other => line.overlap(other))).filter(is_stretch)
 }
-
-fn middle_lines(plan: Plan) -> List<Rect> { plan.rooms.flat_map(room => room.sides()) }
 
 // Walls that only cross or meet share a point, which isn't a stretch.
 fn is_stretch(rect: Rect) -> Bool {
@@ -58,14 +69,71 @@ fn is_stretch(rect: Rect) -> Bool {
     or (rect.left == rect.right and rect.top < rect.bottom)
 }
 
-// The piece is joined up with any stretches that it runs into.
-fn add(edit stretches: List<Rect>, piece: Rect) {
-  var whole = piece, rest = List<Rect>()
-  for other in stretches {
-    if runs_into(piece, other) { whole = span(whole, other) } else { rest.push(other) }
+// No stretch of these could be joined to another.
+spec fn are_separate(stretches: [Rect]) -> Bool {
+  every i, stretch in stretches {
+    is_stretch(stretch) and every j in 0..i { not runs_into(stretch, stretches[j]) }
+  }
+}
+
+fn join_up(pieces: [Rect]) -> List<Rect> {
+  proved require every piece in pieces { is_stretch(piece) }
+
+  claim are_separate(result)
+  claim every a: Spot {
+    every b: Spot {
+      not are_adjacent(a, b) or joins(result, a, b) == joins(pieces, a, b)
+    }
   }
 
-  stretches = rest + [whole]
+  var stretches = List<Rect>()
+  for i, piece in pieces {
+    invariant are_separate(stretches)
+    invariant every a: Spot {
+      every b: Spot {
+        not are_adjacent(a, b) or joins(stretches, a, b) == joins(pieces[..i], a, b)
+      }
+    }
+
+    stretches = with_piece(stretches, piece)
+  }
+
+  stretches
+}
+
+// The piece is joined up with any stretches that it runs into.
+fn with_piece(stretches: [Rect], piece: Rect) -> List<Rect> {
+  proved require are_separate(stretches) and is_stretch(piece)
+
+  claim are_separate(result)
+  claim every a: Spot {
+    every b: Spot {
+      if are_adjacent(a, b) {
+        joins(result, a, b) == (joins(stretches, a, b) or (piece.has(a) and piece.has(b)))
+      }
+    }
+  }
+
+  var whole = piece
+  for i, other in stretches {
+    invariant is_stretch(whole) and span(whole, piece) == whole
+    invariant every done in stretches[..i] {
+      not runs_into(piece, done) or span(whole, done) == whole
+    }
+
+    invariant every apart in stretches { runs_into(piece, apart) or not runs_into(whole, apart) }
+    invariant every a: Spot {
+      every b: Spot {
+        if are_adjacent(a, b) and whole.has(a) and whole.has(b) {
+          joins(stretches, a, b) or (piece.has(a) and piece.has(b))
+        }
+      }
+    }
+
+    if runs_into(piece, other) { whole = span(whole, other) }
+  }
+
+  stretches.filter(other => not runs_into(piece, other)) + [whole]
 }
 
 fn runs_into(a: Rect, b: Rect) -> Bool { a.touches(b) and is_stretch(span(a, b)) }

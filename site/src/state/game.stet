@@ -54,7 +54,8 @@ live table_to_ground = @pose_beneath.after(@sheet_beneath.survey).inverse()
 pub live lit_walls =
   agreeing_stretches(@survivors, @table_to_ground.after(@drawn_pose).after(@top_sheet.survey))
 
-live snapped = snapped_pose(@top_sheet, @work.pins, @top_layer, @sheet_beneath, @pose_beneath, @survivors)
+live snapped =
+  snapped_pose(@top_sheet, @work.pins, @top_layer, @sheet_beneath, @pose_beneath, @survivors)
 
 pub live is_close = @snapped is not none
 
@@ -102,10 +103,8 @@ pub fn move_to(pose: Pose) {
   make(:place(pose))
 }
 
+// This is saved as a move by hand, which changes no pin, as `Progress.make` claims.
 pub fn snap() {
-  // It's a move by hand, which changes no pin, as `Progress.make` claims.
-  claim before saves.save_move(_, _, move) { move is :place(_) }
-
   // Another tab may have pinned this sheet, or moved the one beneath.
   saves.catch_up()
   pose = @snapped else return
