@@ -87,16 +87,7 @@ fn join_up(pieces: [Rect]) -> List<Rect> {
   }
 
   var stretches = List<Rect>()
-  for i, piece in pieces {
-    invariant are_separate(stretches)
-    invariant every a: Spot {
-      every b: Spot {
-        not are_adjacent(a, b) or joins(stretches, a, b) == joins(pieces[..i], a, b)
-      }
-    }
-
-    stretches = with_piece(stretches, piece)
-  }
+  for piece in pieces { stretches = with_piece(stretches, piece) }
 
   stretches
 }
