@@ -1,6 +1,6 @@
 import test_tabs { css, open_tab, wait }
 import ./art/symbols { symbol }
-import ./playing { advises, pin_namesakes, pin_pairs, reads }
+import ./playing { advises, holds, pin_namesakes, pin_pairs, reads }
 import ./rules/plan { Era }
 
 with test_tabs
@@ -139,13 +139,25 @@ test "the first screen says what the job is, and the instructions open and close
   expect tab.has_text(css(".brief"), "Wren Court needs an elevator.")
   tab.click("How to play")
   expect tab.count(css("dialog li")) == 5
-  for words in ["Hatched walls survived", "“Walls agree”", "it snaps", "can be on a true pin"] {
+  for words in [
+    "Hatched walls survived",
+    "“Walls agree”",
+    "the sheet snaps",
+    "can be on a true pin",
+  ] {
     expect tab.has_text(css("dialog"), words)
   }
 
   expect not tab.has_text(css("dialog"), "good guide")
   tab.click("Close")
   expect tab.count(css("dialog")) == 0
+}
+
+test "on a small phone, the instructions open at their start" {
+  tab = open_tab("/")
+  tab.resize(320, 700)
+  tab.click("How to play")
+  expect holds(tab.bounding_box(css("dialog")), tab.bounding_box(css("dialog h2")))
 }
 
 test "on a phone, the table and the advice are both in view, and taps make a pin" {

@@ -20,7 +20,8 @@ pub view Help() {
   </button>
   if @is_open {
     <dialog.Dialog aria-label="Instructions" on.close={@is_open = false}>
-      <h2>"How to play"</h2>
+      // If the focus went to Close, a phone would open the instructions at their end.
+      <h2 tabindex="-1" autofocus>"How to play"</h2>
       <Brief/>
       <Instructions/>
       <footer><button class="primary" on.click={@is_open = false}>"Close"</button></footer>
@@ -37,10 +38,10 @@ view Instructions() {
     </li>
     <li>
       <b>"Line up. "</b>
-      "Hatched walls survived from the top plan to the one beneath. They light up where they lie "
-      "together, and “Walls agree” says how much of them does. Let go of a sheet within a meter "
-      "of its place and it snaps there, unless it has a false pin or more than one. With the "
-      "arrows or dials, press “Snap to the walls”. It still takes pins to settle it."
+      "Hatched walls survived from the top plan to the one beneath. They light up where the two "
+      "lie together, and “Walls agree” is the share of their length that does. Drag them within a "
+      "meter of their place and let go, and the sheet snaps there, if it has no pins or one true "
+      "one. With the arrows or dials, press “Snap to the walls”. Only pins settle a sheet."
     </li>
     <li>
       <b>"Pin. "</b>
