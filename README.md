@@ -10,12 +10,14 @@ It's written in Stet, whose pages are experimental. It has only been tried in Ch
 
 ## How to play
 
-1. Choose a ringed feature on the top sheet, and then the same thing on the sheet beneath, or drag
+1. Drag, turn and scale the top sheet until its hatched walls lie on those beneath. They light up
+   where they agree, and the sheet snaps into place if you let go when it's close.
+2. Choose a ringed feature on the top sheet, and then the same thing on the sheet beneath, or drag
    from one to the other. One pin is a hinge, a second sets the turn and scale, and a third tests
    them. Until there are two, you can also move the sheet by hand.
-2. Some features only seem to be the same. A false pin strains the rest, and a flag marks the
+3. Some features only seem to be the same. A false pin strains the rest, and a flag marks the
    largest error. A sheet is *settled* when it has three or more pins, all within 15 cm.
-3. When the four old sheets are settled, drill the cell that still glows.
+4. When the four old sheets are settled, drill the cell that still glows.
 
 It works with a mouse, a finger or the keyboard. The browser keeps your work, and `?house=7` links
 to a house.
@@ -54,8 +56,10 @@ to a house.
 | A move loses a pin only by pulling it, taking its place or starting its sheet again. | Proved. | That it's made on the newest saved work, even in a tab that missed another's. |
 | Starting a sheet or a house again takes its pins only after a yes. | Proved of every call on the page that saves a move or erases a house. | That the yes was for that sheet of that house. |
 | Once a house is solved, no move or hole changes its holes and hints. | Proved. | Counting the hints, and wording the verdict. |
+| The surviving stretches are just the wall that both plans have, and none of it is listed twice. | Proved, of the sides of the rooms. | That those are the walls that are drawn, and hatching them. |
+| A sheet never snaps with a false pin, or with two or more. It snaps only to its true pose on the sheet beneath, at 50% to 250%, and on the table if it has no pin. | Proved of the pose that's chosen. | The arithmetic of poses, the 100 cm, that a close sheet does snap, and which gestures snap it. That the page saves it as a move by hand, on the newest saved work. |
 | The view holds all seven rings of the top sheet or, once one is chosen, all seven beneath. No ring covers the middle of another of its seven, if any view could manage that. | Proved of the frame that's chosen. | Giving it the right rings, and turning it into pixels. |
-| A name that's shown is wholly on the glass, and touches no other. It's below, above or beside its ring, clear of the pins' heads, the flag and the count of lit cells, and is left out only if none of those places has room. A ring that's chosen, pointed at or reached by the keyboard may put its name elsewhere, and over those three. | Proved of the places that are chosen. | Measuring the page, and drawing each name in its place once the sheet and the view are at rest. That such a ring always shows its name, and that a screen reader hears every name. |
+| A name that's shown is wholly on the glass, and touches no other. It's below, above or beside its ring, clear of the pins' heads, the flag, the count of lit cells and the walls' figure, and is left out only if none of those places has room. A ring that's chosen, pointed at or reached by the keyboard may put its name elsewhere, and over those four. | Proved of the places that are chosen. | Measuring the page, and drawing each name in its place once the sheet and the view are at rest. That such a ring always shows its name, and that a screen reader hears every name. |
 
 These are tested for every one of the sixty houses, and not proved:
 
@@ -68,12 +72,16 @@ These are tested for every one of the sixty houses, and not proved:
   false ones it can be on a true one, and the 1611 plan has only three. Any two pins tie, and the
   newer is flagged.
 - Advice that names a true pin warns that the flag can be on one, however many pins there are.
+- The walls don't mislead, as described above, for every set of pins that the page allows.
+- The figure and the lit walls match a point-by-point measure, in 25 poses of each sheet. On sheets
+  that lie anyhow, just a close one snaps, and it then reads 100%.
 - In 300 games of careless pins and moves, some view always keeps the rings apart.
 
 That the fit has the least squared error is tested on generated pins. Page tests cover the gestures,
 the figures and drawings that are shown, saving, the address, a game saved by the first version, a
 phone's layout, and that the rings, their names and the flag are in view on screens as narrow as 320
-pixels. The page measures its names, so the page tests all need Chromium.
+pixels. The size of the hatching is tested, but how it looks was only checked in pictures. The page
+measures its names, so the page tests all need Chromium.
 
     stet prove --thorough && stet test --thorough --scripts
 
@@ -94,6 +102,12 @@ pixels. The page measures its names, so the page tests all need Chromium.
   there are two pins the hand sets the size, within the same limits measured on the table. So over
   a plan of the wrong size the dial can read more than 250%, and the sheet shrinks when it's down to
   one pin. A sheet whose last pin is pulled slides back onto the table.
+- The figure and the advice are for where a sheet comes to rest, like the errors, so a glide can't
+  misjudge the pins. The lit walls follow the glide.
+- A pinned sheet can be swung off the table, so only the limit on size can stop it being close. It
+  snaps about its pin, and so keeps the surveyors' slips there, which are under 9 cm.
+- A pinch is let go when its last finger lifts. A snap leaves a chosen ring chosen, and "Snap to the
+  walls" takes the keyboard to the table.
 - A thread that's let go off the glass makes no pin.
 - "Start this sheet again" asks first if the sheet has pins, counting any that another tab has
   saved. Cancel, Escape and Back leave the sheet as it was. So does a yes, once another house or
