@@ -40,6 +40,21 @@ to a house.
 - **They don't mislead.** A settled sheet reads 100%, and two or more pins with a false one among
   them never do. Two pins are never said to agree if one is false, or to disagree if both are true.
 
+## Undo
+
+- **A step** is making a pin, pulling one, or starting a sheet again while it has pins. A refused
+  pin, a move by hand, a snap, a hint and a hole aren't steps.
+- **Undo** takes back the last step on the top sheet, and then the one before. The sheet gets the
+  same pins in the same order, and glides back to where it lay, even if it's been moved by hand
+  since. If the sheet beneath has moved, the pins hold the top sheet to it as ever. There's no redo.
+- It asks no question, never snaps, lets go of a chosen ring, and is saved like any other move. It's
+  disabled when there's nothing to take back, and if its own press does that, the keyboard goes to
+  the table. The Shaft tab has no Undo.
+- **Each sheet has its own steps.** They're all forgotten at a reload, or when another house is
+  opened or this one is played again.
+- **It never takes another tab's work on the pins.** Each browser tab has its own steps, and one can
+  be taken back only while its sheet's pins are as it left them.
+
 ## The rules that it keeps
 
 | Rule | How it's known | What's only tested |
