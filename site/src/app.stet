@@ -12,7 +12,7 @@ import ./views/sheet_notes { SheetNotes }
 import ./views/stages { Stages }
 
 // A sheet or a house is only wiped after the player has said yes. No other move loses a pin that
-// wasn't pulled or replaced, as `Progress.make` claims.
+// wasn't pulled, replaced or taken back, as `Progress.make` claims.
 claim before saves.save_move(_, _, move) {
   move is not :start_again or dialog.confirm returned true
 }

@@ -7,7 +7,7 @@ import ../rules/handling { freedom_with }
 import ../rules/pins { Pin }
 import ../rules/plan { Era, FeatureId, old_eras }
 import ../rules/pose { Pose }
-import ../rules/progress { Move, as_dealt }
+import ../rules/progress { Move, Step, as_dealt }
 import ../rules/snapping { snapped_pose }
 import ../rules/stack
 import ../rules/survival { surviving_walls }
@@ -71,6 +71,13 @@ pub live marks_below = @sheet_beneath.marks.map(mark => @pose_beneath.apply(mark
 // This is the top sheet's half of a pin that's waiting for its other half.
 pub var picked: FeatureId? = none
 
+// These are each sheet's steps, oldest first. They're never saved.
+var steps = Map<Era, List<Step>>()
+
+// A step is of the work as it's saved, which may have pins that aren't shown.
+pub live can_undo =
+  @steps.get(@top)?.last() is some(step) and step.can_be_undone(saves.progress.on(@top))
+
 pub fn go_to(next: Stage) {
   glide.finish()
   @picked = none
@@ -83,15 +90,17 @@ pub live next_stage = if @unsettled.first() is some(era) {
   Stage.drilling
 }
 
-// A house opens where its work was left.
+// A house opens where its work was left, with nothing to take back.
 task resume {
   restart on saves.number
 
+  @steps.clear()
   go_to(if @is_solved { :drilling } else { @next_stage })
 }
 
 pub fn start_house_again() {
   saves.erase(saves.number)
+  @steps.clear()
   go_to(stages[0])
 }
 
@@ -133,10 +142,21 @@ pub fn start_sheet_again() { refit(:start_again) }
 // This starts a sheet again if it has no pins, and can't take any that another tab has just added.
 pub fn put_sheet_back() { refit(:place(as_dealt)) }
 
+pub fn undo() {
+  // Another tab may have changed this sheet's pins.
+  saves.catch_up()
+  if not @can_undo { return }
+  step = @steps[@top].pop() else panic("there's a step to take back")
+  refit(:undo(step))
+}
+
 fn refit(move: Move) {
   glide.set_off(@drawn_pose)
   @picked = none
   make(move)
 }
 
-fn make(move: Move) { saves.save_move(@puzzle.house, @top, move) }
+fn make(move: Move) {
+  step = saves.save_move(@puzzle.house, @top, move) else return
+  @steps.get_or_insert(@top, []).push(step)
+}

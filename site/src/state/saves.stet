@@ -6,7 +6,7 @@ import ../builder/builder { HouseNumber }
 import ../rules/ground { Cell }
 import ../rules/house { House }
 import ../rules/plan { Era }
-import ../rules/progress { Move, Progress }
+import ../rules/progress { Move, Progress, Step }
 
 // This key goes with the houses that builder/fingerprints.txt records.
 live houses = storage.slot("houses", Map<Int, Progress>(), from_text: read_houses)
@@ -40,7 +40,7 @@ pub fn progress_at(house: HouseNumber) -> Progress? { @houses.value.get(house) }
 pub fn catch_up() { @houses.read_again() }
 
 // A move is made on the newest saved work, since this tab may not have heard of another's.
-pub fn save_move(built: House, era: Era, move: Move) {
+pub fn save_move(built: House, era: Era, move: Move) -> Step? {
   house = @number
   change_houses(all => all.get_or_insert(house, Progress {}).make(built, era, move))
 }
@@ -54,7 +54,7 @@ pub fn erase(house: HouseNumber) {
   change_houses(all => all.retain((other, _) => other != house))
 }
 
-fn change_houses(make_change: pure fn(edit Map<Int, Progress>)) {
+fn change_houses<R: Owned>(make_change: pure fn(edit Map<Int, Progress>) -> R) -> R {
   keep_damaged_text()
   @houses.change(all => make_change(edit all))
 }

@@ -26,8 +26,18 @@ pub view SheetNotes() {
     <button class="small" disabled={is_archive_open} on.click={game.read_archive()}>
       "Hint from the archive"
     </button>
-    <button class="small" on.click={await ask_to_start_again()}>"Start this sheet again"</button>
+    // These two wrap together, so that they stay side by side.
+    <div class="row">
+      <button class="small" on.click={await ask_to_start_again()}>"Start this sheet again"</button>
+      <button class="small" disabled={not game.can_undo} on.click={undo()}>"Undo"</button>
+    </div>
   </div>
+}
+
+// A disabled button can't keep the keyboard, so that's taken to the table.
+fn undo() {
+  game.undo()
+  if not game.can_undo { Window.focus("table") }
 }
 
 fn ask_to_start_again() {

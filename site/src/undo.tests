@@ -1,0 +1,156 @@
+import test_tabs { BrowserTab, css, open_tab, wait }
+import ./playing {
+  advises, bring_near, holds, light_table, pin_namesakes, pin_pairs, placing, press_keys, reads,
+  set_dials, wipe_sheet,
+}
+
+with test_tabs
+
+fn undo(tab: BrowserTab) {
+  tab.click("Undo")
+  wait(1s)
+}
+
+fn has_pins(tab: BrowserTab, names: [Str]) -> Bool {
+  tab.texts(css(".ends")) == names.map(name => "{name} → {name}")
+}
+
+fn open_house(tab: BrowserTab, name: Str) {
+  tab.click(css("#houses"))
+  tab.click(css("nav a", showing: name))
+}
+
+test "moving and snapping aren't steps, and Undo puts back a sheet that a false pin threw out" {
+  set_time_limit(300s)
+  tab = open_tab("/?house=1")
+  tab.set_frame_rate(5)
+  expect tab.is_disabled("Undo")
+  bring_near(tab)
+  press_keys(tab, "down")
+  tab.click("Snap to the walls")
+  expect reads(tab, 100) and tab.is_disabled("Undo")
+  pin_namesakes(tab, ["Sundial"])
+  expect reads(tab, 38)
+  tab.press_in("Undo", "enter")
+  wait(1s)
+  expect has_pins(tab, []) and reads(tab, 100) and tab.is_visible("Light gets through 15 cells")
+  expect tab.is_disabled("Undo") and tab.is_focused(light_table)
+}
+
+test "Undo goes back a step at a time, and doesn't snap a sheet that it leaves close" {
+  set_time_limit(120s)
+  tab = open_tab("/?house=1")
+  pin_namesakes(tab, ["Well"])
+  set_dials(tab, -8, 130)
+  expect reads(tab, 35)
+  pin_namesakes(tab, ["Sundial"])
+  expect reads(tab, 0) and tab.texts(css(".reading")) == ["-44°", "158%"]
+  undo(tab)
+  expect tab.texts(css("#tab-1908 small, .reading")) == ["One pin", "-8°", "130%"]
+  expect reads(tab, 35) and advises(tab, "The walls are close.") and tab.is_focused("Undo")
+  undo(tab)
+  expect tab.texts(css("#tab-1908 small, .reading")) == ["Loose", "0°", "100%"]
+  expect reads(tab, 0) and tab.is_visible("Light gets through 17 cells")
+}
+
+test "Undo brings back the pins that a new one pushed out, in their order" {
+  set_time_limit(120s)
+  tab = open_tab("/?house=1")
+  tab.click(css("#tab-1724"))
+  pin_pairs(tab, :georgian, [("Pillar a", "Pillar a"), ("Pillar b", "Pillar b"), ("Well", "Well")])
+  shown = tab.texts(css(".error, .flagged .head"))
+  expect shown == ["261 cm", "2", "292 cm", "176 cm"]
+  pin_pairs(tab, :georgian, [("Pillar a", "Pillar b")])
+  expect tab.count(css(".pin")) == 2
+  undo(tab)
+  expect has_pins(tab, ["Pillar a", "Pillar b", "Well"])
+  expect tab.texts(css(".error, .flagged .head")) == shown
+}
+
+test "Undo puts a pulled pin back in its place, and a reload keeps that but forgets the steps" {
+  set_time_limit(120s)
+  tab = open_tab("/?house=1")
+  pin_namesakes(tab, ["Stair", "Sundial", "Well", "Pillar"])
+  tab.click("Pull pin 2")
+  expect tab.texts(css("#tab-1908 small")) == ["Settled"]
+  undo(tab)
+  for is_reloaded in [false, true] {
+    if is_reloaded { tab.reload() }
+    expect has_pins(tab, ["Stair", "Sundial", "Well", "Pillar"])
+    expect tab.texts(css(".error")) == ["112 cm", "154 cm", "165 cm", "47 cm"]
+    expect tab.texts(css("#tab-1908 small, .flagged .head")) == ["Pins disagree", "3"]
+    expect tab.is_disabled("Undo") == is_reloaded
+  }
+}
+
+test "starting again is a step and a refused pin isn't, and Undo lets go of a chosen ring" {
+  set_time_limit(120s)
+  tab = open_tab("/?house=1")
+  pin_namesakes(tab, ["Stair", "Pillar", "Well"])
+  wipe_sheet(tab)
+  undo(tab)
+  expect tab.texts(css("#tab-1908 small")) == ["Settled"]
+  expect tab.is_visible("Light gets through 15 cells")
+  pin_pairs(tab, :edwardian, [("Yew", "Well")])
+  expect tab.count(css(".ring[aria-pressed=true]")) == 1 and tab.count(css(".target")) == 7
+  undo(tab)
+  expect tab.count(css(".ring[aria-pressed=true], .target")) == 0
+  expect has_pins(tab, ["Stair", "Pillar"])
+}
+
+test "each sheet keeps its own steps, until another house is opened" {
+  set_time_limit(120s)
+  tab = open_tab("/?house=1")
+  pin_namesakes(tab, ["Stair", "Well"])
+  tab.click(css("#tab-1816"))
+  expect tab.is_disabled("Undo")
+  pin_pairs(tab, :regency, [("Well", "Well"), ("Pillar a", "Pillar")])
+  tab.click(css("#tab-shaft"))
+  expect not tab.is_visible("Undo")
+  tab.click(css("#tab-1908"))
+  undo(tab)
+  expect has_pins(tab, ["Stair"]) and tab.texts(css("#tab-1816 small")) == ["Two pins"]
+  expect tab.is_enabled("Undo")
+
+  open_house(tab, "Alder Hall")
+  open_house(tab, "Wren Court")
+  expect has_pins(tab, ["Stair"]) and tab.is_disabled("Undo")
+  tab.click(css("#tab-1816"))
+  expect tab.texts(css(".ends")) == ["Well → Well", "Pillar a → Pillar"] and tab.is_disabled("Undo")
+}
+
+// The last step leaves no pins, which is how the next house or game begins too.
+test "a step isn't carried into another house, or into this one when it's played again" {
+  set_time_limit(120s)
+  tab = open_tab("/?house=1")
+  pin_namesakes(tab, ["Stair"])
+  tab.click("Pull pin 1")
+  expect tab.is_enabled("Undo")
+  if each(false, true) {
+    open_house(tab, "Alder Hall")
+  } else {
+    tab.click(css("#tab-shaft"))
+    press_keys(tab, "down down enter")
+    tab.click("Play this house again")
+    tab.click("Erase")
+  }
+
+  press_keys(tab, "right")
+  expect tab.is_disabled("Undo")
+}
+
+test "the sheet's buttons are whole even on a small phone, with Undo beside starting again" {
+  set_time_limit(120s)
+  width = each(320, 1280)
+  tab = open_tab("/?house=1")
+  tab.resize(width, 700)
+  pin_namesakes(tab, ["Well"])
+  for label in ["Hint from the archive", "Start this sheet again", "Undo"] {
+    box = tab.bounding_box(label)
+    expect holds(tab.bounding_box(css(".notebook")), box) and box.x + box.width <= F64(width)
+    expect not tab.overflows_horizontally(label)
+  }
+
+  expect not tab.overflows_horizontally(css("html"))
+  expect tab.bounding_box("Undo").y == tab.bounding_box("Start this sheet again").y
+}
