@@ -154,3 +154,120 @@ test "the sheet's buttons are whole even on a small phone, with Undo beside star
   expect not tab.overflows_horizontally(css("html"))
   expect tab.bounding_box("Undo").y == tab.bounding_box("Start this sheet again").y
 }
+
+test "the sheet glides back to where it lay, though it's been moved by hand since" {
+  set_time_limit(120s)
+  tab = open_tab("/?house=1")
+  tab.type("Turn", "20")
+  pin_namesakes(tab, ["Well"])
+  set_dials(tab, 90, 60)
+  lay = "translate(1560.0 700.0) rotate(20.00) scale(1.0000)"
+  moved = placing(tab)
+  tab.click("Undo")
+  wait(500ms)
+  expect placing(tab) != moved and placing(tab) != lay
+  wait(1s)
+  expect placing(tab) == lay
+}
+
+test "if the sheet beneath has moved, the pins that come back hold the top sheet to it" {
+  set_time_limit(120s)
+  pairs = [("Well", "Well"), ("Pillar a", "Pillar")][..each(1, 2)]
+  (tab, untouched) = (open_tab("/?house=1"), open_tab("/?house=1", browser: "other"))
+  for player in [tab, untouched] {
+    player.click(css("#tab-1816"))
+    pin_pairs(player, :regency, pairs)
+    if player == tab { wipe_sheet(tab) }
+    player.click(css("#tab-1908"))
+    set_dials(player, 30, 120)
+    player.click(css("#tab-1816"))
+  }
+
+  undo(tab)
+  expect placing(tab) == placing(untouched) and tab.count(css(".pin")) == pairs.size
+  expect tab.texts(css(".error")).all(error => error == "0 cm")
+}
+
+test "Undo gives back no hint or hole, and putting back a sheet with no pins isn't a step" {
+  set_time_limit(120s)
+  tab = open_tab("/?house=1")
+  pin_namesakes(tab, ["Stair"])
+  tab.click("Pull pin 1")
+  wipe_sheet(tab)
+  tab.click("Hint from the archive")
+  tab.click(css("#tab-shaft"))
+  press_keys(tab, "right enter")
+  tab.click(css("#tab-1908"))
+  undo(tab)
+  expect has_pins(tab, ["Stair"]) and tab.count(css(".archive")) == 1
+  tab.click(css("#tab-shaft"))
+  expect tab.texts(css(".strike")) == ["At A1 the drill struck a wall of 1908."]
+}
+
+test "Undo works when the browser can't save" {
+  set_time_limit(120s)
+  tab = open_tab("/?house=1")
+  pin_namesakes(tab, ["Stair"])
+  tab.set_storage_full(true)
+  pin_namesakes(tab, ["Well", "Pillar"])
+  undo(tab)
+  expect has_pins(tab, ["Stair", "Well"])
+}
+
+test "two tabs take turns, and neither can undo a pin of the other's" {
+  set_time_limit(120s)
+  (first, second) = (open_tab("/?house=1"), open_tab("/?house=1"))
+  pin_namesakes(first, ["Stair"])
+  expect first.is_enabled("Undo") and second.is_disabled("Undo")
+  pin_namesakes(second, ["Well"])
+  expect first.is_disabled("Undo")
+  undo(second)
+  expect has_pins(first, ["Stair"]) and second.is_disabled("Undo")
+
+  // Work that leaves this sheet's pins alone is no obstacle, and is kept.
+  second.type("Turn", "40")
+  second.click(css("#tab-1816"))
+  pin_pairs(second, :regency, [("Well", "Well")])
+  undo(first)
+  expect first.texts(css("#tab-1908 small, #tab-1816 small")) == ["Loose", "One pin"]
+}
+
+test "Undo keeps a pin that another tab has made, even if this one hadn't heard" {
+  set_time_limit(120s)
+  (tab, other) = (open_tab("/?house=1"), open_tab("/?house=1", browser: "other"))
+  pin_namesakes(tab, ["Stair"])
+  pin_namesakes(other, ["Stair", "Well"])
+  saved = other.stored(:local, "houses") else panic("it has made a move")
+  tab.store(:local, "houses", saved, is_heard: false)
+  if each(false, true) { pin_namesakes(tab, ["Pillar"]) }
+  undo(tab)
+  expect has_pins(tab, ["Stair", "Well"]) and tab.stored(:local, "houses") == saved
+  expect tab.is_disabled("Undo") and tab.is_focused(light_table)
+}
+
+test "the steps are forgotten when another tab plays the house again" {
+  set_time_limit(120s)
+  is_heard = each(true, false)
+  tab = open_tab("/?house=1")
+  pin_namesakes(tab, ["Stair"])
+  tab.click("Pull pin 1")
+  tab.store(:local, "houses", "[]", is_heard: is_heard)
+  if not is_heard { undo(tab) }
+  press_keys(tab, "right")
+  expect has_pins(tab, []) and tab.is_disabled("Undo")
+}
+
+test "a step can be taken back on a sheet that was saved with an unlike pin, at an absurd place" {
+  set_time_limit(120s)
+  figure = each("0", "1e308", "1e999")
+  resting = `{"shift":{"x":N,"y":N},"degrees":N,"scale":N}`.replace("N", figure)
+  work = `{"pins":{"all":[{"above":6,"below":0}]},"resting":` + resting + `}`
+  tab = open_tab("/?house=1")
+  tab.store(:local, "houses", `[[1,{"sheets":[{},` + work + `,{},{},{}]}]]`)
+  tab.click("Hint from the archive")
+  lay = placing(tab)
+  pin_namesakes(tab, ["Stair"])
+  undo(tab)
+  tab.reload()
+  expect has_pins(tab, []) and placing(tab) == lay and tab.count(css(".archive")) == 1
+}

@@ -74,9 +74,17 @@ pub var picked: FeatureId? = none
 // These are each sheet's steps, oldest first. They're never saved.
 var steps = Map<Era, List<Step>>()
 
-// A step is of the work as it's saved, which may have pins that aren't shown.
-pub live can_undo =
-  @steps.get(@top)?.last() is some(step) and step.can_be_undone(saves.progress.on(@top))
+// A step is checked against the work as it's saved, which may have pins that aren't shown.
+pub live can_undo = saves.progress_at(saves.number) is some(saved)
+  and @steps.get(@top)?.last() is some(step)
+  and step.can_be_undone(saved.on(@top))
+
+// Playing the house again erases its work, whether that's done in this tab or another.
+task forget_erased_steps {
+  run while saves.progress_at(saves.number) is none
+
+  @steps.clear()
+}
 
 pub fn go_to(next: Stage) {
   glide.finish()
@@ -100,7 +108,6 @@ task resume {
 
 pub fn start_house_again() {
   saves.erase(saves.number)
-  @steps.clear()
   go_to(stages[0])
 }
 
