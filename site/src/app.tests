@@ -144,6 +144,7 @@ test "the first screen says what the job is, and the instructions open and close
     "“Walls agree”",
     "the sheet snaps",
     "can be on a true pin",
+    "“Undo” takes back",
   ] {
     expect tab.has_text(css("dialog"), words)
   }

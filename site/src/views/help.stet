@@ -51,7 +51,8 @@ view Instructions() {
     <li>
       <b>"Doubt. "</b>
       "Wells get dug again, and trees are replanted. A false pin strains the rest, and the flag "
-      "marks the largest error. It can be on a true pin, however many there are. Trust the walls."
+      "marks the largest error. It can be on a true pin, however many there are. Trust the walls. "
+      "“Undo” takes back your last pin, pull or fresh start on the top sheet."
     </li>
     <li>
       <b>"Drill. "</b>
