@@ -16,7 +16,8 @@ It's written in Stet, whose pages are experimental. It has only been tried in Ch
    from one to the other. One pin is a hinge, a second sets the turn and scale, and a third tests
    them. Until there are two, you can also move the sheet by hand.
 3. Some features only seem to be the same. A false pin strains the rest, and a flag marks the
-   largest error. A sheet is *settled* when it has three or more pins, all within 15 cm.
+   largest error. "Undo" takes back your last step. A sheet is *settled* when it has three or more
+   pins, all within 15 cm.
 4. When the four old sheets are settled, drill the cell that still glows.
 
 It works with a mouse, a finger or the keyboard. The browser keeps your work, and `?house=7` links
@@ -52,8 +53,9 @@ to a house.
   the table. The Shaft tab has no Undo.
 - **Each sheet has its own steps.** They're all forgotten at a reload, or when another house is
   opened or this one is played again.
-- **It never takes another tab's work on the pins.** Each browser tab has its own steps, and one can
-  be taken back only while its sheet's pins are as it left them.
+- **Each browser tab has its own steps too.** A step can be taken back only while its sheet's pins
+  are as it left them, so Undo is disabled once another tab has changed those. If this tab hadn't
+  heard of the change, a press only shows it.
 
 ## The rules that it keeps
 
@@ -68,7 +70,9 @@ to a house.
 | The drill goes through the clear cell and no other, and no point of that cell is in a wall. Anywhere else, a wall of the year that's named lies in the cell, and no newer wall does. | Proved, as far as the list of wrong holes. | Turning a click into a cell, and wording the list. |
 | Between two sheets no feature has two pins, and a new pin displaces only those in its features. | Proved. Saved pins are checked as they're read. | That a saved house which fails the check is the only one lost. |
 | A pin is accepted just if it joins two features of one kind. | Proved. Saved work that can be read is vetted, which is proved to drop the unlike pins and nothing else. | That the page shows only vetted work. |
-| A move loses a pin only by pulling it, taking its place or starting its sheet again. | Proved. | That it's made on the newest saved work, even in a tab that missed another's. |
+| A move loses a pin only by pulling it, taking its place, starting its sheet again or undoing the step that made it. | Proved. | That it's made on the newest saved work, even in a tab that missed another's. |
+| A step that's undone at once leaves all of the house's work just as it was. Undone later, with its pins as it left them, it brings back the sheet's earlier pins and resting place, and leaves the hint alone. | Proved, and so is which moves are steps. | That the same work shows the same errors, flag, figure and place. Keeping each sheet's steps in order, forgetting them, and the button. |
+| Undo changes no other sheet's work and no hole. It takes off no pin but the one that its step made, whatever another tab has done. | Proved. | That the page gives it a step of the top sheet, in this house. |
 | Starting a sheet or a house again takes its pins only after a yes. | Proved of every call on the page that saves a move or erases a house. | That the yes was for that sheet of that house. |
 | Once a house is solved, no move or hole changes its holes and hints. | Proved. | Counting the hints, and wording the verdict. |
 | The surviving stretches are just the wall that both plans have, and none of it is listed twice. | Proved, of the sides of the rooms. | That those are the walls that are drawn, and hatching them. |
@@ -124,6 +128,7 @@ measures its names, so the page tests all need Chromium.
 - A pinch is let go when its last finger lifts. A snap leaves a chosen ring chosen, and "Snap to the
   walls" takes the keyboard to the table.
 - A thread that's let go off the glass makes no pin.
+- Making a pin that's already there is a step. Undo gives back no hint or hole.
 - "Start this sheet again" asks first if the sheet has pins, counting any that another tab has
   saved. Cancel, Escape and Back leave the sheet as it was. So does a yes, once another house or
   sheet has come up.
@@ -149,7 +154,8 @@ It uses Stet's look, tabs, dialog, toasts, icons and extra/gestures. It leaves t
 
 - **extra/zoomable,** because a drag or a pinch here moves one sheet, and not the whole picture.
 - **extra/data_table,** because the pins are a short numbered list, with nothing to sort or filter.
-- **extra/undo,** because pulling a pin undoes it, and a hole shouldn't be undone.
+- **extra/undo,** because it swaps in an earlier value unseen, and keeps a redo. Here a step has to
+  be checked against the saved pins before it's offered, since other tabs change them too.
 - **widgets/shortcuts** and **tooltips,** because the few keys belong to the focused control, and
   the controls carry their own labels.
 - **widgets/floating,** because it keeps one box in the window, and names have to avoid each other.
