@@ -162,7 +162,9 @@ test "a question about one house's pins changes nothing once Back has opened ano
   set_time_limit(120s)
   tab = open_tab("/?house=2")
   if each(false, true) { pin_namesakes(tab, ["Well"]) }
-  second_house = tab.screen()
+
+  // Leaving a house forgets its steps.
+  second_house = tab.screen().replace("[Undo]", "[Undo, disabled]")
   tab.click("Alder Hall")
   tab.click("Wren Court")
   pin_namesakes(tab, ["Stair"])
