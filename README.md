@@ -38,8 +38,9 @@ to a house.
 - **Advice.** A close sheet is said to be close, or to agree if it reads 100%. With two pins that
   don't disagree, the walls are said to agree from 80%, to disagree under 50%, and otherwise to
   agree partly. Only pins settle a sheet, and the walls change no fit, error or flag.
-- **They don't mislead.** A settled sheet reads 100%, and two or more pins with a false one among
-  them never do. Two pins are never said to agree if one is false, or to disagree if both are true.
+- **They don't mislead about pins.** A settled sheet reads 100%, and two or more pins with a false
+  one among them never do. Two pins are never said to agree if one is false, or to disagree if both
+  are true. But a few sheets with no pins also read 100% upside down, where they won't snap.
 
 ## Undo
 
@@ -59,41 +60,56 @@ to a house.
 
 ## The rules that it keeps
 
-| Rule | How it's known | What's only tested |
-|-|-|-|
-| Exactly one cell is clear of walls in all five periods. | Checked each time a house is built. It's proved that no `House` can exist without it, and that each year's sheet carries that year's plan. | Drawing the walls, and lighting the cells. |
-| Each old plan shares at least three different features with the next. | The same. | Placing them on the paper, and that they can be told from false ones. |
-| If a sheet has any pins, one is flagged, and none has a larger error, to the millimeter. A tie flags the newest. | Proved. | Measuring and rounding an error, and drawing the flag where it can be seen. |
-| A sheet is settled just if it has three or more pins, all within 15 cm. | Proved. | Measuring an error, and showing the verdict. |
-| The fit only slides, turns and scales evenly. | A `Pose` can't say anything else. | That applying one keeps shapes. |
-| With two or more pins, the fit's scale is from 50% to 250%. With fewer, the fit leaves the scale alone. | Proved. | That the hand has the same limits, and that a sheet is drawn where its fit puts it. |
-| The drill goes through the clear cell and no other, and no point of that cell is in a wall. Anywhere else, a wall of the year that's named lies in the cell, and no newer wall does. | Proved, as far as the list of wrong holes. | Turning a click into a cell, and wording the list. |
-| Between two sheets no feature has two pins, and a new pin displaces only those in its features. | Proved. Saved pins are checked as they're read. | That a saved house which fails the check is the only one lost. |
-| A pin is accepted just if it joins two features of one kind. | Proved. Saved work that can be read is vetted, which is proved to drop the unlike pins and nothing else. | That the page shows only vetted work. |
-| A move loses a pin only by pulling it, taking its place, starting its sheet again or undoing the step that made it. | Proved. | That it's made on the newest saved work, even in a tab that missed another's. |
-| A step that's undone at once leaves all of the house's work just as it was. Undone later, with its pins as it left them, it brings back the sheet's earlier pins and resting place, and leaves the hint alone. | Proved, and so is which moves are steps. | That the same work shows the same errors, flag, figure and place. Keeping each sheet's steps in order, forgetting them, and the button. |
-| Undo changes no other sheet's work and no hole. It takes off no pin but the one that its step made, whatever another tab has done. | Proved. | That the page gives it a step of the top sheet, in this house. |
-| Starting a sheet or a house again takes its pins only after a yes. | Proved of every call on the page that saves a move or erases a house. | That the yes was for that sheet of that house. |
-| Once a house is solved, no move or hole changes its holes and hints. | Proved. | Counting the hints, and wording the verdict. |
-| The surviving stretches are just the wall that both plans have, and none of it is listed twice. | Proved, of the sides of the rooms. | That those are the walls that are drawn, and hatching them. |
-| A sheet never snaps with a false pin, or with two or more. It snaps only to its true pose on the sheet beneath, at 50% to 250%, and on the table if it has no pin. | Proved of the pose that's chosen. | The arithmetic of poses, the 100 cm, that a close sheet does snap, and which gestures snap it. That the page saves it as a move by hand, on the newest saved work. |
-| The view holds all seven rings of the top sheet or, once one is chosen, all seven beneath. No ring covers the middle of another of its seven, if any view could manage that. | Proved of the frame that's chosen. | Giving it the right rings, and turning it into pixels. |
-| A name that's shown is wholly on the glass, and touches no other. It's below, above or beside its ring, clear of the pins' heads, the flag, the count of lit cells and the walls' figure, and is left out only if none of those places has room. A ring that's chosen, pointed at or reached by the keyboard may put its name elsewhere, and over those four. | Proved of the places that are chosen. | Measuring the page, and drawing each name in its place once the sheet and the view are at rest. That such a ring always shows its name, and that a screen reader hears every name. |
+Each rule in this table is proved, apart from what's beside it. They all share two gaps, which only
+tests cover:
+
+- **The page.** The proofs are about the game's logic. They don't show that a click asks for the
+  right move, that the newest work is saved and read back, or that the answer is drawn and worded
+  rightly.
+- **The measuring.** The proofs take each distance and angle as it's worked out. They don't show that
+  a pin's error is measured rightly, that the fit is the best one, or that only true pins settle a
+  sheet.
+
+| Rule | What's only tested |
+|-|-|
+| Exactly one cell is clear of walls in all five periods, and each year's sheet has that year's plan. A house is checked as it's built, and can't be played unless it passes. | That each of the sixty can be built. Which cells glow. |
+| Each old plan shares at least three different features with the next. That's checked in the same way. | That they can be told from false ones. |
+| The drill goes through the clear cell and no other. Anywhere else, it names the newest year that has a wall in that cell. Each wrong hole is listed once. | |
+| Once a house is solved, no move or drilling changes its holes and hints. | |
+| If a sheet has any pins, one is flagged, and none has a larger error, to the millimeter. A tie flags the newest. | |
+| A sheet is settled exactly when it has three or more pins, all within 15 cm. | |
+| The fit only slides, turns and scales evenly. It's kept as one slide, one turn and one scale. | That applying those keeps the sheet's shape. |
+| Two or more pins set a scale from 50% to 250%, measured on the plan beneath. The dial measures on the table, so it can read more or less. With fewer pins, the fit leaves the scale alone. | That the hand keeps to 50% to 250% on the table. |
+| A pin is accepted exactly when it joins two features of one kind. Saved pins that don't are dropped, and the others are kept. | |
+| Between two sheets, no feature has two pins. A new pin pushes out only the pins in its own two features. | That a save which breaks this loses only its own house. |
+| A move loses a pin only by pulling it, taking its place, starting its sheet again or undoing the step that made it. | |
+| Starting a sheet or a house again takes its pins only after a yes. This one is proved of the page too. | That the yes was for that sheet of that house. That erasing a house spares the others was only tried by hand. |
+| A step is making a pin, pulling one, or starting again a sheet that has pins. Undoing it at once leaves all that's saved of the house as it was. | That the errors, flag, figure and place are then the same too. |
+| Undoing a step later brings back the earlier pins and where the hand had left the sheet, unless its pins have changed since. It takes off no pin but the one that the step made, whatever another tab has done. | That steps are undone newest first, kept for each sheet, and forgotten when they should be. |
+| Undo changes no hint, no hole and no other sheet's pins. A sheet that's pinned on top still moves with the one beneath. | |
+| The surviving stretches are all the wall that both plans' rooms have, and none is listed twice. | The "Walls agree" figure, and which stretches light up. |
+| A sheet never snaps with a false pin, or with two or more pins. It snaps only to its true turn and scale, within 50% to 250%. With no pin, it snaps only to its true place, with its middle on the table. | That it snaps when it's within 100 cm and let go, and not otherwise. |
+| The view holds all seven rings of the top sheet or, once one is chosen, all seven beneath. None of the seven covers the middle of another, if any view of them all could manage that. | |
+| A name that's shown is wholly on the glass, and touches no other name. It's left out only if there's no room below, above or beside its ring. | That a screen reader hears every name. |
+| A name is next to its ring, and clear of the pins' heads, the flag, the count of lit cells and the walls' figure. That needn't hold while its ring is chosen, pointed at or reached by the keyboard. | That such a ring always shows its name. |
+
+The last three rules are for when the sheet and the view are at rest. On a small screen, a ring can
+still lie under the count of lit cells, where it can be chosen as usual.
 
 These are tested for every one of the sixty houses, and not proved:
 
 - The builder finds a house, and it's still the one that saved work refers to. No two of its
   surveyors share a scale or a north, and some wall survives from each plan to the next.
 - Without any one of the old plans, more than one cell would look clear.
-- A set of pins settles a sheet just if there are three or more and all are true. Four settled
+- A set of pins settles a sheet exactly when there are three or more and all are true. Four settled
   sheets light the shaft's cell and no other.
 - With four true pins and one false, the flag is on the false one. With fewer true pins or more
   false ones it can be on a true one, and the 1611 plan has only three. Any two pins tie, and the
   newer is flagged.
 - Advice that names a true pin warns that the flag can be on one, however many pins there are.
-- The walls don't mislead, as described above, for every set of pins that the page allows.
-- The figure and the lit walls match a point-by-point measure, in 25 poses of each sheet. On sheets
-  that lie anyhow, just a close one snaps, and it then reads 100%.
+- The walls don't mislead about pins, as described above, for every set that the page allows.
+- The figure and the lit walls match a point-by-point measure, in 25 poses of each sheet. With the
+  sheets placed at random, a sheet snaps exactly when it's close, and it then reads 100%.
 - In 300 games of careless pins and moves, some view always keeps the rings apart.
 
 That the fit has the least squared error is tested on generated pins. Page tests cover the gestures,
