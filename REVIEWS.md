@@ -47,3 +47,62 @@ page test.
 
 The gaps that the owner has already accepted are as README.md says: a true pin can be flagged, a sheet
 at 289% shrinks to 250% when it's down to one pin, and a damaged save starts again without a word.
+
+## 2027-01-08, second review, at eaa9be9
+
+**Tried,** on the built page in Chromium, by mouse, keyboard and emulated touch. These held up:
+
+- In all sixty houses, against a separate model made from the drawings: the lit cells of 900 carelessly
+  laid stacks, all 240 hints, and 858 wrong holes, with their years, their order after a reload and
+  the verdict.
+- The names, after 1,050 pins, pulls, Undos and turns of the screen. The rings, thread, dials and view,
+  after 4,130 random events with up to three fingers, or two mouse buttons, among key presses.
+- Double clicks on the drill, the next house, the list of houses and the dialogs. A held Enter, a pinch
+  down to nothing, odd addresses, Back from another page, storage that fills in mid-game, high
+  contrast, and the house that's slowest to open (48, about a second).
+
+Swipes on a phone, and the flag on 960 pinned sheets at each of three sizes, found these two bugs.
+
+### Bug 1: on a phone, a swipe to scroll throws a lined-up sheet out of place if it starts on a dial
+
+**Input.** House 1 at 390 by 750, by touch, with nothing saved. Line up 1908 as in the first review, so
+that it reads 100%. Scroll to the foot of the page, where the hint and Undo are. To get back to the
+table, put a finger on the Scale dial's track, four fifths of the way along and well clear of its
+knob, and swipe straight down 120 pixels.
+
+**Right answer.** The page scrolls, and the sheet still lies at -10° and 132%, and reads 100%. The
+player only scrolled, and README.md says that the browser keeps their work.
+
+**What it did.** The page scrolled, but Scale also went to 214%, and the glass read "Walls agree: 0%".
+On the Turn dial, Turn went to 115°. A reload keeps that, and Undo is disabled, so the sheet has to be
+lined up again.
+
+It happens with either dial, swiping up or down, at widths of 320, 360, 390 and 412, and to a sheet
+with one pin too. The dials take up most of the page's width, between the table and the buttons. A
+bare slider in Chromium also jumps under a swipe. No real phone was tried.
+
+### Bug 2: on a phone, another pin's head covers the flag, which then shows the wrong pin and error
+
+**Input.** House 36 at 390 by 750, with nothing saved. On 1908, pin Pond, Well, Dovecote, Pillar and
+Chimney to their namesakes, in that order. Only the Well is false.
+
+**Right answer.** The flag reads "391 cm", and is plainly pin 2's. SPEC.md says that the pin with the
+largest error is always flagged, and README.md that the flag is in view on screens as narrow as 320.
+
+**What it did.** Pin 5's head sits on the flag, over its icon and first digit, so it reads "(5) 91 cm".
+Pin 5 is true, and 112 cm out. Only the thin pole leads to pin 2. The advice and the list are right.
+
+In house 29, pin Chimney, Pillar and Pond: pin 2's head sits on pin 1's "103 cm". Of 960 sheets with
+three to five random pins, a head covered a digit on 13 at 390 by 750, on 19 at 320 by 700, and on
+none at 1280 by 800.
+
+### For the owner to decide
+
+1. **Should the flag hide a ring that has no name showing?** In house 3 at 390 by 750, pin Dovecote,
+   Well and Pond to their namesakes on 1908. The flag covers all but a sliver of the Pond's ring, and
+   its name is left out, so the doubted feature can't be seen. A tap on the flag still chooses it.
+   The flag covered the middle of a nameless ring on 36 of the 960 sheets, and on 78 at 320 by 700.
+2. **Should a screen reader be told which cell glows?** With every sheet settled, the Shaft tab gives
+   it "Light gets through 1 cell" and "Choose the cell that still glows", but nothing names that cell.
+   The rings and pins all have words, but the last move has to be guessed. This was read from
+   Chromium's accessibility tree.
