@@ -1,5 +1,9 @@
+import json
+import random
 import test_tabs { BrowserTab, css, open_blank_tab, wait }
+import ../builder/builder { build }
 import ../playing { bring_near, pin_namesakes, placing, press_keys, reads }
+import ../rules/progress { Progress }
 
 with test_tabs
 
@@ -19,9 +23,11 @@ fn line_up(tab: BrowserTab) {
   wait(1s)
 }
 
+fn readings(tab: BrowserTab) -> Text { tab.texts(css(".reading")).join(" ") }
+
 // The dials' knobs have to be where their readings say.
 fn is_lined_up(tab: BrowserTab) -> Bool {
-  tab.texts(css(".reading")) == ["-10°", "132%"]
+  readings(tab) == "-10° 132%"
     and [tab.value("Turn"), tab.value("Scale")] == ["-10", "132"]
     and reads(tab, 100)
 }
@@ -36,7 +42,11 @@ fn stroke(tab: BrowserTab, dial: Str, along: F64, path: [(F64, F64)]) {
   box = tab.bounding_box(dial)
   (x, y) = (box.width * along, box.height / 2.0)
   tab.finger_down(dial, x, y)
-  for (across, down) in path { tab.finger_move(dial, x + across, y + down) }
+  for (across, down) in path {
+    scrolled = tab.bounding_box(dial).y - box.y
+    tab.finger_move(dial, x + across, y + down - scrolled)
+  }
+
   tab.finger_up()
 }
 
@@ -61,6 +71,88 @@ test "on a phone, the Scale dial's knob can be dragged to the end of its track" 
   tab = open_first_house(390, 750, true)
   scroll_to_foot(tab)
   stroke(tab, "Scale", 0.26, [(190.0, 0.0)])
-  expect tab.texts(css(".reading")) == ["0°", "250%"]
+  expect readings(tab) == "0° 250%"
   expect placing(tab) == "translate(1560.0 700.0) rotate(0.00) scale(2.5000)"
+}
+
+// This is quicker than lining it up by hand. Its scale is one that no dial could give it back.
+fn store_lined_up(tab: BrowserTab) {
+  var work = Progress {}
+  work.on(:edwardian).resting = build(1).sheet(:edwardian).true_pose()
+  tab.store(:local, "houses", "[[1,{json.encode(work)}]]")
+}
+
+test "a swipe that scrolls the page never moves the sheet, however it starts, bends or ends" {
+  set_time_limit(300s)
+  (width, has_pin) = each((320, false), (390, true), (740, false))
+  var rng = random.new(width)
+  tab = open_first_house(width, 500, true)
+  store_lined_up(tab)
+  if has_pin { pin_namesakes(tab, ["Well"]) }
+  before = (placing(tab), tab.stored(:local, "houses"))
+  for _ in 0..6 {
+    scroll_to_foot(tab)
+    tab.scroll_by(css(".dials"), 0.0, -60.0)
+    wait(1s)
+    (dial, along) = (["Turn", "Scale"][rng.below(2)], rng.float())
+    down = [-50.0, 70.0][rng.below(2)]
+    wobble = (F64(rng.between(-8, 8)), 0.0)
+    swipe = (down * (rng.float() - 0.5), down)
+    bend = (F64(rng.between(-60, 60)), down)
+    path = [wobble, swipe, bend][rng.below(2)..2 + rng.below(2)]
+    top = tab.bounding_box(dial).y
+    always(
+      () => (placing(tab), tab.stored(:local, "houses")) == before,
+      () => stroke(tab, dial, along, path),
+    )
+    expect tab.bounding_box(dial).y != top and is_lined_up(tab)
+  }
+}
+
+test "a touch that's interrupted sets nothing, nor does one that starts sideways and veers off" {
+  set_time_limit(120s)
+  tab = open_first_house(390, 750, true)
+  store_lined_up(tab)
+  tab.finger_down("Scale", 200.0, 10.0)
+  tab.cancel_touch()
+  expect is_lined_up(tab)
+  stroke(tab, "Turn", 0.8, [(-11.0, 0.0), (-22.0, -50.0)])
+  expect is_lined_up(tab)
+}
+
+test "a tap, a sideways drag, a click and the keys all set a dial, even just after a swipe" {
+  set_time_limit(300s)
+  (dial, at_start, at_end, next_to_start) = each(
+    ("Turn", "-180° 132%", "179° 132%", "-179° 132%"),
+    ("Scale", "-10° 50%", "-10° 250%", "-10° 51%"),
+  )
+
+  tab = open_first_house(390, 750, true)
+  for way in ["tap", "shaky tap", "drag", "click", "keys"] {
+    store_lined_up(tab)
+    scroll_to_foot(tab)
+    stroke(tab, dial, 0.8, [(0.0, 60.0)])
+    match way {
+      "tap" => stroke(tab, dial, 0.01, [])
+      "shaky tap" => stroke(tab, dial, 0.01, [(3.0, 5.0)])
+      "drag" => {
+        // The sheet follows before the finger lifts.
+        tab.finger_down(dial, 100.0, 10.0)
+        tab.finger_move(dial, 260.0, 30.0)
+        expect readings(tab) == at_end
+        tab.finger_move(dial, 0.0, 30.0)
+        tab.finger_up()
+      }
+      "click" => {
+        tab.point_at(dial, 2.0, 10.0)
+        tab.pointer_down()
+        tab.pointer_up()
+      }
+      else => tab.press_in(dial, "home")
+    }
+
+    expect readings(tab) == at_start
+    tab.press_in(dial, "right")
+    expect readings(tab) == next_to_start
+  }
 }
