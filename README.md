@@ -42,6 +42,13 @@ to a house.
   one among them never do. Two pins are never said to agree if one is false, or to disagree if both
   are true. But a few sheets with no pins also read 100% upside down, where they won't snap.
 
+## The dials
+
+- A tap, a click, a sideways drag or the keyboard sets a dial. A finger's tap counts when it lifts,
+  and its drag once it has gone 16 pixels sideways, and further sideways than up or down.
+- **Scrolling never sets one,** wherever on a dial the swipe starts. Nor does a touch that stops a
+  page which is still scrolling, or one that's interrupted.
+
 ## Undo
 
 - **A step** is making a pin, pulling one, or starting a sheet again while it has pins. A refused

@@ -2,7 +2,8 @@
 import widgets/dialog
 import ../art/lettering { surveyor_of }
 import ../rules/fit { largest_scale, smallest_scale }
-import ../rules/pose { Pose, shortest_turn }
+import ../rules/pose { shortest_turn }
+import ../state/dials
 import ../state/game
 import ../state/saves
 import ../words { advice, archive_notes, close_advice, handling_tip, second_half_advice }
@@ -104,7 +105,16 @@ view Dials() {
   degrees = shortest_turn(pose.degrees.round()).to_int_clamped()
   percent = (pose.scale * 100.0).round().to_int_clamped()
 
-  <div class="dials">
+  // A finger that scrolls the page has its pointer canceled, but can move a dial until it lifts.
+  <div
+    class="dials"
+    on.touchstart={dials.touch(event.handle)}
+    on.pointermove={dials.move(event)}
+    on.pointercancel={dials.rule_out_tap()}
+    on.pointerup={dials.lift()}
+    on.touchend={dials.lift()}
+    on.touchcancel={dials.lift()}
+  >
     <label for="turn">"Turn"</label>
     <input
       id="turn"
@@ -113,7 +123,8 @@ view Dials() {
       max="179"
       disabled={game.freedom == :fixed}
       value={degrees}
-      on.input={game.move_to(Pose { ..game.top_layer.pose, degrees: F64(value) })}
+      on.pointerdown={dials.press(event)}
+      on.input={dials.set(:turn(value))}
     />
     <span class="reading">"{degrees}°"</span>
     <label for="scale">"Scale"</label>
@@ -124,7 +135,8 @@ view Dials() {
       max={largest_scale * 100.0}
       disabled={game.freedom == :fixed}
       value={percent}
-      on.input={game.move_to(Pose { ..game.top_layer.pose, scale: F64(value) / 100.0 })}
+      on.pointerdown={dials.press(event)}
+      on.input={dials.set(:scale(value))}
     />
     <span class="reading">"{percent}%"</span>
     <small>{handling_tip(game.freedom)}</small>

@@ -6,7 +6,7 @@ import ../playing {
   wipe_sheet,
 }
 import ../rules/pins { Pin }
-import ../rules/pose { point }
+import ../rules/pose { Pose, point }
 import ../rules/progress { Progress }
 
 with test_tabs
