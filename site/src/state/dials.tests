@@ -2,7 +2,8 @@ import json
 import random
 import test_tabs { BrowserTab, css, open_blank_tab, wait }
 import ../builder/builder { build }
-import ../playing { bring_near, pin_namesakes, placing, press_keys, reads }
+import ../playing { bring_near, middle, pin_namesakes, placing, press_keys, reads }
+import ../rules/pose { Point }
 import ../rules/progress { Progress }
 
 with test_tabs
@@ -155,4 +156,47 @@ test "a tap, a sideways drag, a click and the keys all set a dial, even just aft
     tab.press_in(dial, "right")
     expect readings(tab) == next_to_start
   }
+}
+
+// Clicks or taps a point of the window, whatever is there by now.
+fn press_at(tab: BrowserTab, spot: Point, has_touch: Bool) {
+  page = tab.bounding_box(css("html"))
+  if has_touch {
+    tab.finger_down(css("html"), spot.x - page.x, spot.y - page.y)
+    tab.finger_up()
+  } else {
+    tab.point_at(css("html"), spot.x - page.x, spot.y - page.y)
+    tab.pointer_down()
+    tab.pointer_up()
+  }
+}
+
+test "one click too many on Undo leaves the sheet lined up, whether it's soon or late" {
+  set_time_limit(300s)
+  tab = open_first_house(1280, 800, false)
+  line_up(tab)
+  pin_namesakes(tab, ["Sundial"])
+  tab.double_click("Undo")
+  wait(1s)
+  expect tab.count(css(".pin")) == 0 and is_lined_up(tab)
+  pin_namesakes(tab, ["Well", "Sundial"])
+  tab.hover("Undo")
+  for _ in 0..3 {
+    tab.pointer_down()
+    tab.pointer_up()
+    wait(1s)
+  }
+
+  expect tab.count(css(".pin")) == 0 and is_lined_up(tab)
+}
+
+test "a double click or a double tap on the hint leaves the sheet lined up" {
+  set_time_limit(300s)
+  (width, height, has_touch) = each((1280, 800, false), (390, 750, true))
+  tab = open_first_house(width, height, has_touch)
+  line_up(tab)
+  scroll_to_foot(tab)
+  spot = middle(tab.bounding_box("Hint from the archive"))
+  for _ in 0..2 { press_at(tab, spot, has_touch) }
+  expect tab.texts(css(".archive li")) == ["Sundial: carted off before 2027."] and is_lined_up(tab)
 }
