@@ -1,9 +1,9 @@
 import json
-import random
+import random { Rng }
 import test_tabs { BrowserTab, css, open_blank_tab, wait }
 import ../builder/builder { build }
 import ../playing { bring_near, middle, pin_namesakes, placing, press_keys, reads }
-import ../rules/pose { Point }
+import ../rules/pose { Point, point }
 import ../rules/progress { Progress }
 
 with test_tabs
@@ -160,12 +160,13 @@ test "a tap, a sideways drag, a click and the keys all set a dial, even just aft
 
 // Clicks or taps a point of the window, whatever is there by now.
 fn press_at(tab: BrowserTab, spot: Point, has_touch: Bool) {
-  page = tab.bounding_box(css("html"))
+  surface = if tab.is_visible(css("dialog")) { css("dialog") } else { css("html") }
+  box = tab.bounding_box(surface)
   if has_touch {
-    tab.finger_down(css("html"), spot.x - page.x, spot.y - page.y)
+    tab.finger_down(surface, spot.x - box.x, spot.y - box.y)
     tab.finger_up()
   } else {
-    tab.point_at(css("html"), spot.x - page.x, spot.y - page.y)
+    tab.point_at(surface, spot.x - box.x, spot.y - box.y)
     tab.pointer_down()
     tab.pointer_up()
   }
@@ -199,4 +200,86 @@ test "a double click or a double tap on the hint leaves the sheet lined up" {
   spot = middle(tab.bounding_box("Hint from the archive"))
   for _ in 0..2 { press_at(tab, spot, has_touch) }
   expect tab.texts(css(".archive li")) == ["Sundial: carted off before 2027."] and is_lined_up(tab)
+}
+
+// Presses a button somewhere that's above or below the dials' tracks, and returns that spot.
+fn press_button(edit rng: Rng, tab: BrowserTab, label: Str, has_touch: Bool) -> Point {
+  (button, track) = (tab.bounding_box(label), tab.bounding_box("Scale"))
+  left = max(button.x, track.x) + 4.0
+  right = min(button.x + button.width, track.x + track.width) - 4.0
+  spot = point(left + (right - left) * rng.float(), button.y + 4.0 + 20.0 * rng.float())
+  press_at(tab, spot, has_touch)
+  wait(1s)
+  spot
+}
+
+fn scroll_to(tab: BrowserTab, target: Str, y: F64) {
+  tab.scroll_by(css(".desk"), 0.0, middle(tab.bounding_box(target)).y - y)
+  wait(1s)
+  expect (middle(tab.bounding_box(target)).y - y).abs() < 2.0
+}
+
+// Which dial comes to a button's place depends on the layout, so here each is scrolled there. The
+// window is low enough for them to reach a dialog's buttons.
+test "whichever button was pressed, more presses there never set a dial that has come to the spot" {
+  set_time_limit(300s)
+  has_touch = each(false, true)
+  var rng = random.new(if has_touch { 1 } else { 2 })
+  tab = open_first_house(390, 260, has_touch)
+  for label in [
+    "Hint from the archive",
+    "Undo",
+    "Start again",
+    "Cancel",
+    "Start this sheet again",
+    "Snap to the walls",
+  ] {
+    store_lined_up(tab)
+    if label is "Undo" | "Start again" | "Cancel" { pin_namesakes(tab, ["Well"]) }
+    if label == "Snap to the walls" { press_keys(tab, "up up") }
+    if label is "Start again" | "Cancel" {
+      tab.click("Start this sheet again")
+      wait(1s)
+    } else {
+      scroll_to(tab, label, 230.0)
+    }
+
+    spot = press_button(edit rng, tab, label, has_touch)
+    before = (placing(tab), tab.stored(:local, "houses"))
+    for (dial, pause) in [("Turn", 0s), ("Scale", 100ms), ("Scale", 1h)] {
+      scroll_to(tab, dial, spot.y)
+      wait(pause)
+      press_at(tab, spot + point(rng.float() - 0.5, rng.float() - 0.5) * 16.0, has_touch)
+      expect (placing(tab), tab.stored(:local, "houses")) == before
+    }
+  }
+}
+
+test "after a button, a dial is still set by a drag from that spot, the keys, or a press elsewhere" {
+  set_time_limit(300s)
+  (has_touch, way) = (each(false, true), each("drag", "keys", "press"))
+  tab = open_first_house(390, 260, has_touch)
+  scroll_to(tab, "Hint from the archive", 230.0)
+  spot = middle(tab.bounding_box("Hint from the archive"))
+  press_at(tab, spot, has_touch)
+  scroll_to(tab, "Scale", spot.y)
+  press_at(tab, spot, has_touch)
+  expect readings(tab) == "0° 100%"
+  track = tab.bounding_box("Scale")
+  match way {
+    "drag" if has_touch => stroke(tab, "Scale", (spot.x - track.x) / track.width, [(250.0, 0.0)])
+    "drag" => {
+      tab.pointer_down()
+      tab.point_at("Scale", track.width, 10.0)
+      tab.pointer_up()
+    }
+    "keys" => tab.press_in("Scale", "end")
+    else => press_at(tab, point(track.x + track.width - 2.0, spot.y), has_touch)
+  }
+
+  expect readings(tab) == "0° 250%"
+
+  // Only a press elsewhere makes it an ordinary spot again.
+  press_at(tab, spot, has_touch)
+  expect (readings(tab) == "0° 250%") == (way != "press")
 }
