@@ -48,6 +48,9 @@ to a house.
   and its drag once it has gone 16 pixels sideways, and further sideways than up or down.
 - **Scrolling never sets one,** wherever on a dial the swipe starts. Nor does a touch that stops a
   page which is still scrolling, or one that's interrupted.
+- **Nor does pressing again where a button was.** After a click or a tap on any button or link, those
+  within 24 pixels of that spot in the window set no dial, until there's a press somewhere else.
+  There's no time limit. A drag from the spot still counts, once it has gone 16 pixels sideways.
 
 ## Undo
 

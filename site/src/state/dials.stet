@@ -8,17 +8,49 @@ import ./game
 // whether a finger scrolls the page.
 const tap_reach = 16.0
 
+// Presses within this many pixels are in the same spot, since a finger never lands twice alike.
+const spot_radius = 24.0
+
 pub type Setting = turn(degrees: Int) | scale(percent: Int)
 
-data Press { start: Point, may_be_tap: Bool = true, held: Setting? = none }
+data Press { start: Point, may_be_tap: Bool, held: Setting? = none }
 
 // This is a press that isn't yet known to be meant for its dial.
 var doubted: Press? = none
 
+// This is where in the window a button was pressed, until there's a press anywhere else. A button
+// can move the notebook, scroll the page or close a dialog, and so bring a dial to its spot.
+var button_spot: Point? = none
+
+// It listens to the document, since a dialog keeps its clicks from the page around it.
+task watch_buttons {
+  document.on_pointerdown(
+    event => if not is_at_button(point(event.client_x, event.client_y)) { @button_spot = none },
+    capture: true,
+  )
+
+  document.on_click(event => {
+    is_on_button = event.target?.as<Element>()?.closest("button, a") is not none
+
+    // A key's click counts 0, and has no spot.
+    if is_on_button and event.detail > 0 { @button_spot = point(event.client_x, event.client_y) }
+  }, capture: true)
+
+  await sleep(forever)
+}
+
+fn is_at_button(at: Point) -> Bool {
+  @button_spot is some(spot) and (at - spot).length() <= spot_radius
+}
+
 fn spot_of(event: PointerEvent) -> Point { point(event.client_x, event.client_y) }
 
 pub fn press(event: PointerEvent) {
-  @doubted = if event.touch or event.pen { Press { start: spot_of(event) } } else { none }
+  if event.button != 0 { return }
+  start = spot_of(event)
+  is_stray = is_at_button(start)
+  may_scroll = event.touch or event.pen
+  @doubted = if is_stray or may_scroll { Press { start, may_be_tap: not is_stray } } else { none }
 }
 
 // A touch that can't be canceled has landed on a page that's still scrolling, and only stops it.
