@@ -3,7 +3,7 @@ import random
 import test_tabs { BoundingBox, BrowserTab, css, open_tab, wait }
 import ../answers { careless_work }
 import ../builder/builder { HouseNumber, build }
-import ../playing { align_all, holds, light_table, middle, pin_pairs }
+import ../playing { align_all, holds, light_table, middle, pin_namesakes, pin_pairs }
 import ../rules/plan { old_eras }
 import ../rules/pose { point }
 import ../rules/sheet { Sheet }
@@ -173,4 +173,27 @@ test "after careless play, each name above or beneath is whole, or else had no r
       expect tab.texts(css("[aria-pressed=true] span")) == [chosen.cut(',').0]
     }
   }
+}
+
+const flagged_parts = css(".anchor:has(.flag) > span")
+
+// Pins have no z-index, so each is painted over those that come before it in the page.
+fn is_flagged_pin_covered(tab: BrowserTab) -> Bool {
+  later_heads = boxes(tab, css(".anchor:has(.flag) ~ .anchor .head"))
+  boxes(tab, flagged_parts).any(part => later_heads.any(head => head.overlaps(part)))
+}
+
+test "on a phone, a pin that's made later doesn't cover the flag" {
+  set_time_limit(120s)
+  (house, names, errors, flagged) = each(
+    (36, "Pond Well Dovecote Pillar Chimney", "203 391 137 109 112", "2: 391 cm"),
+    (29, "Chimney Pillar Pond", "103", "1: 103 cm"),
+  )
+
+  tab = open_tab("/?house={house}")
+  tab.resize(390, 750)
+  pin_namesakes(tab, names.words().list())
+  expect tab.texts(css(".error")).join("").replace("cm", "").starts_with(errors)
+  expect tab.texts(flagged_parts).join(": ") == flagged and tab.is_visible(css(".flag svg"))
+  expect not is_flagged_pin_covered(tab)
 }
