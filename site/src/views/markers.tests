@@ -1,8 +1,8 @@
 import json
 import random
 import test_tabs { BoundingBox, BrowserTab, css, open_tab, wait }
-import ../answers { careless_work }
-import ../builder/builder { HouseNumber, build }
+import ../answers { careless_work, possible_pins }
+import ../builder/builder { HouseNumber, build, house_count }
 import ../playing { align_all, holds, light_table, middle, pin_namesakes, pin_pairs }
 import ../rules/plan { old_eras }
 import ../rules/pose { point }
@@ -196,4 +196,53 @@ test "on a phone, a pin that's made later doesn't cover the flag" {
   expect tab.texts(css(".error")).join("").replace("cm", "").starts_with(errors)
   expect tab.texts(flagged_parts).join(": ") == flagged and tab.is_visible(css(".flag svg"))
   expect not is_flagged_pin_covered(tab)
+}
+
+test "however a sheet is pinned, no other pin covers the flag or the flagged pin's number" {
+  set_time_limit(300s)
+  (width, height) = each((320, 700), (390, 750), (568, 320))
+  var rng = random.new(width), crowded = 0
+  tab = open_tab("/")
+  tab.set_reduced_motion(true)
+  tab.resize(width, height)
+  for _ in 0..5 {
+    number = rng.between(1, house_count)
+    puzzle = build(number)
+    var work = careless_work(edit rng, puzzle)
+    for era in old_eras {
+      for pin in rng.sample(possible_pins(puzzle, era), 3) {
+        expect work.on(era).pins.add(pin, puzzle.house, era)
+      }
+    }
+
+    tab.store(:local, "houses", "[[{number},{json.encode(work)}]]")
+    tab.visit("/?house={number}")
+    for era in old_eras {
+      tab.click(css("#tab-{era.year}"))
+      expect tab.texts(flagged_parts) == tab.texts(css(".flagged :is(.head, .error)"))
+      expect not is_flagged_pin_covered(tab)
+      (parts, others) =
+        (boxes(tab, flagged_parts), boxes(tab, css(".anchor:not(:has(.flag)) .head")))
+      if parts.any(part => others.any(head => head.overlaps(part))) { crowded += 1 }
+    }
+  }
+
+  expect crowded >= 2
+}
+
+test "a ring that's under the flag can still be chosen" {
+  set_time_limit(120s)
+  tab = open_tab("/?house=3")
+  tab.resize(390, 750)
+  pin_namesakes(tab, ["Dovecote", "Well", "Pond"])
+  at = middle(tab.bounding_box("Pond, 1908"))
+  expect holds(tab.bounding_box(css(".flag")), BoundingBox {
+    x: at.x,
+    y: at.y,
+    width: 0.0,
+    height: 0.0,
+  })
+
+  tab.tap("Pond, 1908")
+  expect tab.attribute("Pond, 1908", "aria-pressed") == "true"
 }
