@@ -103,8 +103,8 @@ tests cover:
 | A name that's shown is wholly on the glass, and touches no other name. It's left out only if there's no room below, above or beside its ring. | That a screen reader hears every name. |
 | A name is next to its ring, and clear of the pins' heads, the flag, the count of lit cells and the walls' figure. That needn't hold while its ring is chosen, pointed at or reached by the keyboard. | That such a ring always shows its name. |
 
-The last three rules are for when the sheet and the view are at rest. On a small screen, a ring can
-still lie under the count of lit cells, where it can be chosen as usual.
+The last three rules are for when the sheet and the view are at rest. On a small screen, the flag or
+the count of lit cells can still lie over a ring, which can be chosen as usual.
 
 These are tested for every one of the sixty houses, and not proved:
 
@@ -138,6 +138,8 @@ measures its names, so the page tests all need Chromium.
 - If errors tie, the newest pin gets the flag. A lone pin is flagged too, at 0 cm.
 - An error is shown to the centimeter, or to the millimeter if it's only just over a limit.
 - A pin's head and flag sit on the feature beneath, or on its ring if the view has left that behind.
+- No other pin covers the flag or the flagged pin's number. The flag doesn't move aside for another
+  pin's head, so it can hide one. That pin is still in the list.
 - A name takes the side that hides least of the other rings. It takes no taps, so a ring under it
   can still be chosen. The flag is never left out.
 - The name of a ring that's chosen, pointed at or reached by the keyboard is drawn on top, and other

@@ -44,6 +44,7 @@
 
 .head { position: absolute; translate: -50% -50%; pointer-events: none; animation: push-in .25s }
 
+/* Its white edge keeps it and its pole from merging with another pin's head beneath. */
 .flag {
   position: absolute;
   bottom: calc(var(--ring-size) / 2 + .4rem);
@@ -57,6 +58,7 @@
   color: white;
   font: 700 .75rem / 1.4 var(--font-sans);
   white-space: nowrap;
+  filter: drop-shadow(1px 1px white) drop-shadow(-1px -1px white);
   pointer-events: none;
 }
 

@@ -11,6 +11,11 @@ import ../state/names { RingId }
 import ../state/thread
 import ../words { length_text }
 
+// Each pin comes with its index. The flagged one is drawn last, so that no other can cover it.
+live stacked_pins = List
+  .filled_by(game.work.pins.all.size, i => (i, game.work.pins.all[i]))
+  .sorted_by(((i, _)) => game.top_layer.fit.flagged == i)
+
 pub view Markers() {
   for id, at in game.marks_above key id {
     <Anchor at={at}><Ring id={id}/></Anchor>
@@ -20,7 +25,7 @@ pub view Markers() {
       <Anchor at={at}><Target id={id} picked={picked}/></Anchor>
     }
   }
-  for i, pin in game.work.pins.all key pin.below {
+  for (i, pin) in @stacked_pins key pin.below {
     at = camera.head_of(pin)
     <Anchor at={at}><PinHead index={i} place={camera.place_of(at)}/></Anchor>
   }
