@@ -110,3 +110,8 @@ pub fn bring_near(tab: BrowserTab) {
 }
 
 pub fn advises(tab: BrowserTab, words: Str) -> Bool { tab.texts(css(".advice p")) == [words] }
+
+// This is what a screen reader is told of the cells that glow.
+pub fn glowing(tab: BrowserTab) -> List<Text> {
+  tab.texts(css("p:not([aria-hidden=true], [aria-hidden=true] *)")).filter(it => it.starts_with("Glowing"))
+}
