@@ -1,5 +1,10 @@
+import json
+import random
 import test_tabs { BrowserTab, css, open_tab }
+import ../answers { careless_work }
+import ../builder/builder { build }
 import ../playing { align_all, glowing }
+import ../rules/stack { lay, lit_cells }
 
 with test_tabs
 
@@ -15,4 +20,38 @@ test "a screen reader is told which cells glow, right or wrong, in words that ar
   expect glowing(tab).is_empty()
   align_all(tab, 1, eras: [:jacobean])
   expect glowing(tab) == ["Glowing: A2"]
+}
+
+// This reads the drawing, and goes through the grid a row at a time.
+fn cells_drawn_lit(tab: BrowserTab) -> List<Text> {
+  drawn = List.filled_by(tab.count(css(".lit")), i => {
+    tab.attribute(css(".lit:nth-child({i + 1})"), "data-cell") else panic("it names its cell")
+  })
+
+  drawn.sorted_by(name => (name[1], name[0]))
+}
+
+test "however the sheets lie, the cells that a screen reader is told of are just those that glow" {
+  set_time_limit(300s)
+  var rng = random.new(4), counts = Set<Int>()
+  for number in [1, 26, 53] {
+    tab = open_tab("/?house={number}")
+    tab.click(css("#tab-shaft"))
+    puzzle = build(number)
+
+    // Few stacks let no light through, so many are drawn, and sampled from the darkest up.
+    stacks = List
+      .filled_by(60, _ => careless_work(edit rng, puzzle))
+      .sorted_by(work => lit_cells(puzzle.sheets, lay(puzzle, work).map(layer => layer.pose)).size)
+    for i in 0..stacks.size by 10 {
+      tab.store(:local, "houses", "[[{number},{json.encode(stacks[i])}]]")
+      cells = cells_drawn_lit(tab)
+      expect glowing(tab) == ["Glowing: {if cells.is_empty() { "none" } else { cells.join(", ") }}"]
+      counts.add(min(cells.size, 2))
+    }
+
+    tab.close()
+  }
+
+  expect counts.has(0) and counts.has(2)
 }
