@@ -20,8 +20,9 @@ It's written in Stet, whose pages are experimental. It has only been tried in Ch
    pins, all within 15 cm.
 4. When the four old sheets are settled, drill the cell that still glows.
 
-It works with a mouse, a finger or the keyboard. The browser keeps your work, and `?house=7` links
-to a house.
+It works with a mouse, a finger or the keyboard. Until the shaft is sunk, the Shaft tab tells a screen
+reader which cells glow as the sheets lie, row by row, as in "Glowing: A2, F2, F6" or "Glowing: none".
+The browser keeps your work, and `?house=7` links to a house.
 
 ## The walls
 

@@ -2,6 +2,7 @@
 import ./builder/builder { HouseNumber }
 import ./rules/agreement { Percent }
 import ./rules/fit { Fit, strain_of }
+import ./rules/ground { Cell, cell_name }
 import ./rules/handling { Freedom }
 import ./rules/plan { Era, Kind }
 import ./rules/sheet { Sheet }
@@ -96,6 +97,11 @@ pub table handling_tip(freedom: Freedom) -> Str {
 pub fn drilling_advice(unsettled: [Era]) -> Text {
   era = unsettled.first() else return "All five plans agree. Choose the cell that still glows."
   "The {era.year} plan isn't settled, so the light may mislead you. You can still choose a cell."
+}
+
+pub fn glowing_cells(lit: [Cell]) -> Text {
+  if lit.is_empty() { return "Glowing: none" }
+  "Glowing: {lit.map(cell_name).join(", ")}"
 }
 
 pub fn verdict(strikes: Int, hints: Int) -> Text {

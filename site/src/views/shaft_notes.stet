@@ -8,7 +8,7 @@ import ../rules/stack { lit_cells }
 import ../state/drilling
 import ../state/game
 import ../state/saves
-import ../words { drilling_advice, house_name, verdict }
+import ../words { drilling_advice, glowing_cells, house_name, verdict }
 
 pub view ShaftNotes() {
   <hgroup>
@@ -27,6 +27,7 @@ pub view ShaftNotes() {
       </button>
     }
   </div>
+  <p class="sr-only">{glowing_cells(game.lit)}</p>
   <div role="log">
     for strike in drilling.strikes {
       <p class="strike era-{strike.era.name}">
