@@ -2,8 +2,8 @@ import json
 import test_tabs { BrowserTab, css, open_tab, wait }
 import ../builder/builder { build }
 import ../playing {
-  advises, bring_near, light_table, pin_namesakes, placing, press_keys, reads, set_dials,
-  wipe_sheet,
+  advises, align_all, bring_near, glowing, light_table, pin_namesakes, placing, press_keys, reads,
+  set_dials, wipe_sheet,
 }
 import ../rules/pins { Pin }
 import ../rules/pose { Pose, point }
@@ -107,4 +107,33 @@ test "a sheet still snaps when the browser can't save" {
   set_dials(tab, -8, 130)
   tab.click(snap_button)
   expect reads(tab, 100) and tab.texts(css(".ends")) == ["Well → Well"]
+}
+
+const wrong_way = "These walls match, but the sheet is the wrong way round."
+
+test "a sheet whose walls match when it's upside down is said to be the wrong way round" {
+  set_time_limit(300s)
+  tab = open_tab("/?house=26")
+  align_all(tab, 26, eras: [:edwardian, :regency, :georgian])
+  set_dials(tab, 19, 167)
+  press_keys(tab, "left ".repeat(23))
+  expect reads(tab, 100) and advises(tab, wrong_way) and not tab.is_visible(snap_button)
+  expect tab.is_enabled("Hint from the archive")
+  tab.click(css("#ring-0"))
+  expect tab.texts(css(".advice button")) == ["Cancel"] and not advises(tab, wrong_way)
+  tab.click(css("#tab-shaft"))
+  expect glowing(tab) == ["Glowing: F2, A3, C4"]
+  tab.click(css("#tab-1611"))
+  tab.type("Turn", "-161")
+  press_keys(tab, "left ".repeat(6) + "up ".repeat(8))
+  expect reads(tab, 100) and advises(tab, agreed) and tab.is_visible("Light gets through 1 cell")
+}
+
+test "a sheet that's upside down gets the usual advice if its walls don't match" {
+  set_time_limit(120s)
+  tab = open_tab("/?house=1")
+  set_dials(tab, 170, 132)
+  press_keys(tab, "left ".repeat(23) + "down down down")
+  expect reads(tab, 0)
+  expect advises(tab, "Choose a ringed feature of 1908 that you can also see on the 2027 plan.")
 }
