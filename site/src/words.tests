@@ -1,8 +1,10 @@
-import ./answers { pin_sets, possible_pins, surviving_lines, true_pins }
+import random
+import ./answers { careless_work, pin_sets, possible_pins, surviving_lines, true_pins }
 import ./builder/builder { build, house_count }
 import ./rules/agreement { percent_agreeing }
 import ./rules/pins { Pin }
 import ./rules/plan { old_eras }
+import ./rules/pose { Pose }
 import ./rules/progress { Progress }
 import ./rules/sheet { Puzzle }
 import ./rules/stack { lay }
@@ -48,4 +50,27 @@ test "in every house, two pins aren't said to agree if one is false, or to disag
 test "the advice on two pins changes at 50% and at 80%" {
   expect [0, 49, 50, 79, 80, 100].map(percent => copy two_pin_advice(percent).words().list()[2])
     == ["disagree,", "disagree,", "only", "only", "agree", "agree"]
+}
+
+test "in every house, the advice warns of just the sheets that match the wrong way round" {
+  set_time_limit(120s)
+  number = each(1..=house_count)
+  puzzle = build(number)
+  var rng = random.new(number)
+  for era in old_eras {
+    for degrees in [0.0, 45.0, 90.0, -90.0, 90.01, -90.01, 135.0, 180.0, -179.0, 271.0] {
+      // The sheet is this far from its true turn on the plan beneath, however that lies.
+      var progress = careless_work(edit rng, puzzle)
+      beneath = lay(puzzle, progress)[Int(era.later())].pose.after(puzzle.sheet(era.later()).survey)
+      progress.on(era).resting =
+        beneath.after(Pose { degrees }).after(puzzle.sheet(era).true_pose())
+      fit = lay(puzzle, progress)[Int(era)].fit
+      is_turned_round = progress.on(era).pins.all.size < 2 and 90.0 < degrees.abs() < 270.0
+      for percent in [0, 79, 80, 100] {
+        words = advice(fit, era, percent)
+        expect (words == "These walls match, but the sheet is the wrong way round.")
+          == (is_turned_round and percent >= 80)
+      }
+    }
+  }
 }
