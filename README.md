@@ -41,7 +41,10 @@ The browser keeps your work, and `?house=7` links to a house.
   agree partly. Only pins settle a sheet, and the walls change no fit, error or flag.
 - **They don't mislead about pins.** A settled sheet reads 100%, and two or more pins with a false
   one among them never do. Two pins are never said to agree if one is false, or to disagree if both
-  are true. But a few sheets with no pins also read 100% upside down, where they won't snap.
+  are true.
+- **The wrong way round.** A few sheets' walls also match upside down, where they won't snap. A sheet
+  with fewer than two pins is said to be the wrong way round if it reads 80% or more, and is more
+  than 90° from its true turn on the plan beneath. A chosen ring's advice comes first. It isn't a hint.
 
 ## The dials
 

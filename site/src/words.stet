@@ -1,6 +1,6 @@
 // What the page says about the state of play.
 import ./builder/builder { HouseNumber }
-import ./rules/agreement { Percent }
+import ./rules/agreement { Percent, noise }
 import ./rules/fit { Fit, strain_of }
 import ./rules/ground { Cell, cell_name }
 import ./rules/handling { Freedom }
@@ -45,8 +45,13 @@ pub fn standing_of(fit: Fit) -> Standing {
   }
 }
 
-pub fn advice(fit: Fit, era: Era, agreement: Percent) -> Text {
-  worst = fit.flagged else return first_step(era)
+pub fn advice(fit: Fit, sheet: Sheet, agreement: Percent) -> Text {
+  degrees_out = fit.pose.after(sheet.survey).degrees.abs()
+  if fit.errors_mm.size < 2 and agreement >= 80 and degrees_out > 90.0 + noise {
+    return "These walls match, but the sheet is the wrong way round."
+  }
+
+  worst = fit.flagged else return first_step(sheet.era)
   match standing_of(fit) {
     :loose | :hinged =>
       "One pin is a hinge. Pin a second, and the sheet will turn and scale to fit."

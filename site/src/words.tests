@@ -14,7 +14,7 @@ fn advice_for(puzzle: Puzzle, era: Era, pins: [Pin]) -> Text {
   for pin in pins { expect progress.on(era).pins.add(pin, puzzle.house, era) }
   fit = lay(puzzle, progress)[Int(era)].fit
   placing = fit.pose.after(puzzle.sheet(era).survey)
-  advice(fit, era, percent_agreeing(surviving_lines(puzzle, era), placing))
+  advice(fit, puzzle.sheet(era), percent_agreeing(surviving_lines(puzzle, era), placing))
 }
 
 test "in every house, advice that names a true pin warns that it may be one" {
@@ -67,7 +67,7 @@ test "in every house, the advice warns of just the sheets that match the wrong w
       fit = lay(puzzle, progress)[Int(era)].fit
       is_turned_round = progress.on(era).pins.all.size < 2 and 90.0 < degrees.abs() < 270.0
       for percent in [0, 79, 80, 100] {
-        words = advice(fit, era, percent)
+        words = advice(fit, puzzle.sheet(era), percent)
         expect (words == "These walls match, but the sheet is the wrong way round.")
           == (is_turned_round and percent >= 80)
       }
