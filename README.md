@@ -20,9 +20,9 @@ It's written in Stet, whose pages are experimental. It has only been tried in Ch
    pins, all within 15 cm.
 4. When the four old sheets are settled, drill the cell that still glows.
 
-It works with a mouse, a finger or the keyboard. Until the shaft is sunk, the Shaft tab tells a screen
-reader which cells glow as the sheets lie, row by row, as in "Glowing: A2, F2, F6" or "Glowing: none".
-The browser keeps your work, and `?house=7` links to a house.
+It works with a mouse, a finger or the keyboard. Until the shaft is sunk, the Shaft tab tells a
+screen reader which cells glow as the sheets lie, row by row, as in "Glowing: A2, F2, F6" or
+"Glowing: none". The browser keeps your work, and `?house=7` links to a house.
 
 ## The walls
 
@@ -42,9 +42,10 @@ The browser keeps your work, and `?house=7` links to a house.
 - **They don't mislead about pins.** A settled sheet reads 100%, and two or more pins with a false
   one among them never do. Two pins are never said to agree if one is false, or to disagree if both
   are true.
-- **The wrong way round.** A few sheets' walls also match upside down, where they won't snap. A sheet
-  with fewer than two pins is said to be the wrong way round if it reads 80% or more, and is more
-  than 90° from its true turn on the plan beneath. A chosen ring's advice comes first. It isn't a hint.
+- **The wrong way round.** A few sheets' walls also match upside down, where they won't snap. A
+  sheet with fewer than two pins is said to be the wrong way round if it reads 80% or more, and is
+  more than 90° from its true turn on the plan beneath. A chosen ring's advice comes first. It isn't
+  a hint.
 
 ## The dials
 
@@ -52,9 +53,10 @@ The browser keeps your work, and `?house=7` links to a house.
   and its drag once it has gone 16 pixels sideways, and further sideways than up or down.
 - **Scrolling never sets one,** wherever on a dial the swipe starts. Nor does a touch that stops a
   page which is still scrolling, or one that's interrupted.
-- **Nor does pressing again where a button was.** After a click or a tap on any button or link, those
-  within 24 pixels of that spot in the window set no dial, until there's a press somewhere else.
-  There's no time limit. A drag from the spot still counts, once it has gone 16 pixels sideways.
+- **Nor does pressing again where a button was.** After a click or a tap on any button or link,
+  those within 24 pixels of that spot in the window set no dial, until there's a press somewhere
+  else. There's no time limit. A drag from the spot still counts, once it has gone 16 pixels
+  sideways.
 
 ## Undo
 
@@ -122,6 +124,7 @@ These are tested for every one of the sixty houses, and not proved:
   newer is flagged.
 - Advice that names a true pin warns that the flag can be on one, however many pins there are.
 - The walls don't mislead about pins, as described above, for every set that the page allows.
+- A sheet is said to be the wrong way round just when it should be, at ten turns of each sheet.
 - The figure and the lit walls match a point-by-point measure, in 25 poses of each sheet. With the
   sheets placed at random, a sheet snaps exactly when it's close, and it then reads 100%.
 - In 300 games of careless pins and moves, some view always keeps the rings apart.
@@ -131,6 +134,11 @@ the figures and drawings that are shown, saving, the address, a game saved by th
 phone's layout, and that the rings, their names and the flag are in view on screens as narrow as 320
 pixels. The size of the hatching is tested, but how it looks was only checked in pictures. The page
 measures its names, so the page tests all need Chromium.
+
+Page tests also try swipes from the dials, presses where a button was, crowded pins on small
+screens, and the glowing cells' words for careless stacks. They tell which pin is on top by the
+order of the page, and not by its pixels. A touch that stops a scrolling page was only tried by
+hand. All touch was emulated, and no real phone or screen reader has been tried.
 
     stet prove --thorough && stet test --thorough --scripts
 
@@ -190,4 +198,6 @@ It uses Stet's look, tabs, dialog, toasts, icons and extra/gestures. It leaves t
   be checked against the saved pins before it's offered, since other tabs change them too.
 - **widgets/shortcuts** and **tooltips,** because the few keys belong to the focused control, and
   the controls carry their own labels.
+- **widgets/range_slider,** because each dial has one knob. The dials don't use extra/gestures
+  either, since the browser drags their knobs, and they have to let a finger scroll.
 - **widgets/floating,** because it keeps one box in the window, and names have to avoid each other.
