@@ -3,6 +3,7 @@
 import browser
 import ../rules/pose { Point, Pose, point }
 import ./game
+import ./saves
 
 // A pointer that goes further than this many pixels isn't tapping. By then the browser has decided
 // whether a finger scrolls the page.
@@ -13,7 +14,7 @@ const spot_radius = 24.0
 
 pub type Setting = turn(degrees: Int) | scale(percent: Int)
 
-data Press { start: Point, may_be_tap: Bool, held: Setting? = none }
+data Press { pointer: Int, start: Point, may_be_tap: Bool, held: Setting? = none }
 
 // This is a press that isn't yet known to be meant for its dial.
 var doubted: Press? = none
@@ -21,6 +22,13 @@ var doubted: Press? = none
 // This is where in the window a button was pressed, until there's a press anywhere else. A button
 // can move the notebook, scroll the page or close a dialog, and so bring a dial to its spot.
 var button_spot: Point? = none
+
+// A press belongs to the sheet that it began on.
+task let_go {
+  restart on saves.number, game.stage
+
+  @doubted = none
+}
 
 // It listens to the document, since a dialog keeps its clicks from the page around it.
 task watch_buttons {
@@ -47,10 +55,10 @@ fn spot_of(event: PointerEvent) -> Point { point(event.client_x, event.client_y)
 
 pub fn press(event: PointerEvent) {
   if event.button != 0 { return }
-  start = spot_of(event)
-  is_stray = is_at_button(start)
+  is_stray = is_at_button(spot_of(event))
   may_scroll = event.touch or event.pen
-  @doubted = if is_stray or may_scroll { Press { start, may_be_tap: not is_stray } } else { none }
+  begun = Press { pointer: event.id, start: spot_of(event), may_be_tap: not is_stray }
+  @doubted = if is_stray or may_scroll { begun } else { none }
 }
 
 // A touch that can't be canceled has landed on a page that's still scrolling, and only stops it.
@@ -59,7 +67,9 @@ pub fn touch(handle: EventHandle) {
 }
 
 pub fn move(event: PointerEvent) {
-  travel = spot_of(event) - (@doubted else return).start
+  begun = @doubted else return
+  if event.id != begun.pointer { return }
+  travel = spot_of(event) - begun.start
   if travel.length() > tap_reach { rule_out_tap() }
   if travel.x.abs() > max(travel.y.abs(), tap_reach) { @doubted = none }
 }

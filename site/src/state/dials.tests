@@ -121,6 +121,32 @@ test "a touch that's interrupted sets nothing, nor does one that starts sideways
   expect is_lined_up(tab)
 }
 
+test "two fingers that swipe down from one dial aren't taken for a sideways drag" {
+  set_time_limit(120s)
+  tab = open_first_house(390, 750, true)
+  store_lined_up(tab)
+  scroll_to_foot(tab)
+  for (finger, x) in each([(1, 200.0), (2, 110.0)], [(2, 110.0), (1, 200.0)]) {
+    tab.finger_down("Scale", x, 10.0, finger: finger)
+  }
+
+  for (finger, x) in each([(1, 200.0), (2, 110.0)], [(2, 110.0), (1, 200.0)]) {
+    tab.finger_move("Scale", x + 2.0, 100.0, finger: finger)
+  }
+
+  for finger in [1, 2] { tab.finger_up(finger: finger) }
+  expect is_lined_up(tab)
+}
+
+test "a touch on a dial doesn't carry over to another sheet that's taken up before it lifts" {
+  set_time_limit(120s)
+  tab = open_first_house(390, 750, true)
+  tab.finger_down("Scale", 200.0, 10.0)
+  tab.press_in(css("[role=tab][aria-selected=true]"), "right")
+  tab.finger_up()
+  expect tab.texts(css("h2")) == ["The Principal Floor"] and readings(tab) == "0° 100%"
+}
+
 test "a tap, a sideways drag, a click and the keys all set a dial, even just after a swipe" {
   set_time_limit(300s)
   (dial, at_start, at_end, next_to_start) = each(
