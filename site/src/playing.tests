@@ -113,5 +113,6 @@ pub fn advises(tab: BrowserTab, words: Str) -> Bool { tab.texts(css(".advice p")
 
 // This is what a screen reader is told of the cells that glow.
 pub fn glowing(tab: BrowserTab) -> List<Text> {
-  tab.texts(css("p:not([aria-hidden=true], [aria-hidden=true] *)")).filter(it => it.starts_with("Glowing"))
+  tab.texts(css("p:not([aria-hidden=true], [aria-hidden=true] *)"))
+    .filter(it => it.starts_with("Glowing"))
 }
