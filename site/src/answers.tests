@@ -40,6 +40,18 @@ pub fn surviving_lines(puzzle: Puzzle, era: Era) -> List<Segment> {
   surviving_walls(puzzle.house.plan(era), puzzle.house.plan(era.later())).map(it => it.diagonal())
 }
 
+// Each of the pins has to be accepted.
+pub fn add_pins(edit progress: Progress, puzzle: Puzzle, era: Era, pins: [Pin]) {
+  for pin in pins { expect progress.on(era).pins.add(pin, puzzle.house, era) }
+}
+
+// This is the work on a house where nothing has been done but to make these pins.
+pub fn work_with_pins(puzzle: Puzzle, era: Era, pins: [Pin]) -> Progress {
+  var progress = Progress {}
+  add_pins(edit progress, puzzle, era, pins)
+  progress
+}
+
 // Each sheet is left anywhere that a hand could leave it, and then given a few pins at random.
 pub fn careless_work(edit rng: Rng, puzzle: Puzzle) -> Progress {
   var progress = Progress {}
@@ -51,9 +63,7 @@ pub fn careless_work(edit rng: Rng, puzzle: Puzzle) -> Progress {
     }
 
     count = rng.between(0, 4)
-    for pin in rng.sample(possible_pins(puzzle, era), count) {
-      expect progress.on(era).pins.add(pin, puzzle.house, era)
-    }
+    add_pins(edit progress, puzzle, era, rng.sample(possible_pins(puzzle, era), count))
   }
 
   progress

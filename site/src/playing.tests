@@ -1,9 +1,11 @@
 // Steps that page tests share.
+import json
 import test_tabs { BoundingBox, BrowserTab, css, wait }
 import ./answers { true_pins }
 import ./builder/builder { HouseNumber, build }
 import ./rules/plan { Era, old_eras }
 import ./rules/pose { Point, point }
+import ./rules/progress { Progress }
 
 pub const light_table = css("#table")
 
@@ -41,21 +43,40 @@ pub fn pin_pairs(tab: BrowserTab, era: Era, pairs: [(Str, Str)]) {
   }
 }
 
+// Makes every true pin of the top sheet, which is that of `era`.
+pub fn pin_truly(tab: BrowserTab, number: HouseNumber, era: Era) {
+  puzzle = build(number)
+  names = true_pins(puzzle, era).map(pin => {
+    (puzzle.sheet(era).name_of(pin.above), puzzle.sheet(era.later()).name_of(pin.below))
+  })
+
+  pin_pairs(tab, era, names.map(((above, below)) => (above[..], below[..])))
+}
+
 // Pins these sheets truly, and follows the page's own button after each, which ends at the
 // drilling.
 pub fn align_all(tab: BrowserTab, number: HouseNumber, eras: [Era] = old_eras) {
   tab.set_reduced_motion(true)
-  puzzle = build(number)
   for era in eras {
-    for pin in true_pins(puzzle, era) {
-      tab.click("{puzzle.sheet(era).name_of(pin.above)}, {era.year}")
-      tab.click("{puzzle.sheet(era.later()).name_of(pin.below)}, {era.later().year}")
-      wait(1s)
-    }
-
+    pin_truly(tab, number, era)
     tab.click(css(".advice .primary"))
     wait(1s)
   }
+}
+
+// This is what the browser keeps when just one house has been played.
+pub fn saved_text(number: HouseNumber, work: Progress) -> Text {
+  "[[{number},{json.encode(work)}]]"
+}
+
+// The page takes this for another tab's save, which it may have missed.
+pub fn store_work(tab: BrowserTab, number: HouseNumber, work: Progress, is_heard: Bool = true) {
+  tab.store(:local, "houses", saved_text(number, work), is_heard: is_heard)
+}
+
+pub fn open_house(tab: BrowserTab, name: Str) {
+  tab.click(css("#houses"))
+  tab.click(css("nav a", showing: name))
 }
 
 pub fn wipe_sheet(tab: BrowserTab) {
@@ -107,6 +128,14 @@ pub fn set_dials(tab: BrowserTab, degrees: Int, percent: Int) {
 pub fn bring_near(tab: BrowserTab) {
   set_dials(tab, -10, 132)
   press_keys(tab, "left ".repeat(23) + "down down")
+}
+
+// This brings that plan to its true place by hand, with no pins.
+pub fn line_up(tab: BrowserTab) {
+  bring_near(tab)
+  press_keys(tab, "down")
+  tab.click("Snap to the walls")
+  wait(1s)
 }
 
 pub fn advises(tab: BrowserTab, words: Str) -> Bool { tab.texts(css(".advice p")) == [words] }

@@ -1,7 +1,7 @@
 import test_tabs { BrowserTab, css, open_tab, wait }
 import ./playing {
-  advises, bring_near, holds, light_table, pin_namesakes, pin_pairs, placing, press_keys, reads,
-  set_dials, wipe_sheet,
+  advises, bring_near, holds, light_table, line_up, open_house, pin_namesakes, pin_pairs, placing,
+  press_keys, reads, set_dials, wipe_sheet,
 }
 
 with test_tabs
@@ -15,19 +15,12 @@ fn has_pins(tab: BrowserTab, names: [Str]) -> Bool {
   tab.texts(css(".ends")) == names.map(name => "{name} → {name}")
 }
 
-fn open_house(tab: BrowserTab, name: Str) {
-  tab.click(css("#houses"))
-  tab.click(css("nav a", showing: name))
-}
-
 test "moving and snapping aren't steps, and Undo puts back a sheet that a false pin threw out" {
   set_time_limit(300s)
   tab = open_tab("/?house=1")
   tab.set_frame_rate(5)
   expect tab.is_disabled("Undo")
-  bring_near(tab)
-  press_keys(tab, "down")
-  tab.click("Snap to the walls")
+  line_up(tab)
   expect reads(tab, 100) and tab.is_disabled("Undo")
   pin_namesakes(tab, ["Sundial"])
   expect reads(tab, 38)

@@ -1,18 +1,17 @@
 import random
-import ./answers { careless_work, pin_sets, possible_pins, surviving_lines, true_pins }
+import ./answers {
+  careless_work, pin_sets, possible_pins, surviving_lines, true_pins, work_with_pins,
+}
 import ./builder/builder { build, house_count }
 import ./rules/agreement { percent_agreeing }
 import ./rules/pins { Pin }
 import ./rules/plan { old_eras }
 import ./rules/pose { Pose }
-import ./rules/progress { Progress }
 import ./rules/sheet { Puzzle }
 import ./rules/stack { lay }
 
 fn advice_for(puzzle: Puzzle, era: Era, pins: [Pin]) -> Text {
-  var progress = Progress {}
-  for pin in pins { expect progress.on(era).pins.add(pin, puzzle.house, era) }
-  fit = lay(puzzle, progress)[Int(era)].fit
+  fit = lay(puzzle, work_with_pins(puzzle, era, pins))[Int(era)].fit
   placing = fit.pose.after(puzzle.sheet(era).survey)
   advice(fit, puzzle.sheet(era), percent_agreeing(surviving_lines(puzzle, era), placing))
 }

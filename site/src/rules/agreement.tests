@@ -1,9 +1,8 @@
 import random
-import ../answers { pin_sets, possible_pins, surviving_lines, true_pins }
+import ../answers { pin_sets, possible_pins, surviving_lines, true_pins, work_with_pins }
 import ../builder/builder { build, house_count }
 import ./plan { old_eras }
 import ./pose { point }
-import ./progress { Progress }
 import ./stack { lay }
 
 fn wall(x: F64, y: F64, to_x: F64, to_y: F64) -> Segment {
@@ -47,9 +46,7 @@ test "in every house, a settled sheet reads 100%, and two or more pins with a fa
   for era in old_eras {
     (walls, sound) = (surviving_lines(puzzle, era), true_pins(puzzle, era))
     for pins in pin_sets(possible_pins(puzzle, era)).filter(pins => pins.size >= 2) {
-      var progress = Progress {}
-      for pin in pins { expect progress.on(era).pins.add(pin, puzzle.house, era) }
-      fit = lay(puzzle, progress)[Int(era)].fit
+      fit = lay(puzzle, work_with_pins(puzzle, era, pins))[Int(era)].fit
       percent = percent_agreeing(walls, fit.pose.after(puzzle.sheet(era).survey))
       if fit.is_settled() { expect percent == 100 }
       if not pins.all(pin => sound.has(pin)) { expect percent < 100 }

@@ -1,5 +1,5 @@
 import random
-import ../answers { careless_work, possible_pins, surviving_lines, true_pins }
+import ../answers { add_pins, careless_work, possible_pins, surviving_lines, true_pins }
 import ../builder/builder { build, house_count }
 import ./agreement { percent_agreeing }
 import ./plan { Era, old_eras }
@@ -57,12 +57,12 @@ test "in every house, a sheet in its true place is close unless it has a false p
     sound = true_pins(puzzle, era)
     for pin in possible_pins(puzzle, era) {
       var progress = copy placed
-      expect progress.on(era).pins.add(pin, puzzle.house, era)
+      add_pins(edit progress, puzzle, era, [pin])
       expect (snap_of(puzzle, progress, era) is not none) == sound.has(pin)
     }
 
     var twice = copy placed
-    for pin in sound[..2] { expect twice.on(era).pins.add(pin, puzzle.house, era) }
+    add_pins(edit twice, puzzle, era, sound[..2])
     expect snap_of(puzzle, twice, era) is none
   }
 }
@@ -89,9 +89,7 @@ test "in every house, on sheets that lie anyhow, just a close sheet snaps, and t
     for era in old_eras {
       var progress = careless_work(edit rng, puzzle)
       progress.on(era) = SheetWork {}
-      for pin in rng.sample(true_pins(puzzle, era), rng.below(2)) {
-        expect progress.on(era).pins.add(pin, puzzle.house, era)
-      }
+      add_pins(edit progress, puzzle, era, rng.sample(true_pins(puzzle, era), rng.below(2)))
 
       (walls, beneath) = (surviving_lines(puzzle, era), ground_of(puzzle, progress, era.later()))
       is_loose = progress.on(era).pins.all.is_empty()
@@ -135,8 +133,7 @@ test "a sheet isn't close if its true size is more than a hand can give it" {
       var progress = Progress {}
       progress.on(:edwardian).resting = Pose { shift: point(900.0, 600.0), scale: size / ratio }
       if has_pin {
-        expect progress.on(:regency).pins
-          .add(true_pins(puzzle, :regency)[0], puzzle.house, :regency)
+        add_pins(edit progress, puzzle, :regency, true_pins(puzzle, :regency)[..1])
       }
 
       rest(edit progress, puzzle, :regency)
@@ -157,6 +154,6 @@ test "a sheet whose true place is just off the table is close only if it has a p
     (ground_of(puzzle, progress, :regency), ground_of(puzzle, progress, :edwardian))
   expect furthest_out(surviving_lines(puzzle, :regency), ground, beneath) < 2.0
   expect snap_of(puzzle, progress, :regency) is none
-  expect progress.on(:regency).pins.add(true_pins(puzzle, :regency)[0], puzzle.house, :regency)
+  add_pins(edit progress, puzzle, :regency, true_pins(puzzle, :regency)[..1])
   expect snap_of(puzzle, progress, :regency) is not none
 }

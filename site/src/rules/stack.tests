@@ -1,4 +1,4 @@
-import ../answers { true_pins }
+import ../answers { add_pins, true_pins }
 import ../builder/builder { build, house_count }
 import ./plan { Plan, old_eras }
 import ./pose { origin }
@@ -7,9 +7,8 @@ import ./pose { origin }
 fn pinned_truly(puzzle: Puzzle, left_out: [Int] = [4, 4, 4, 4]) -> Progress {
   var progress = Progress {}
   for age, era in old_eras {
-    for i, pin in true_pins(puzzle, era) {
-      if i != left_out[age] { expect progress.on(era).pins.add(pin, puzzle.house, era) }
-    }
+    sound = true_pins(puzzle, era)
+    add_pins(edit progress, puzzle, era, sound.filter(pin => sound.find(pin) != left_out[age]))
   }
 
   progress

@@ -1,9 +1,10 @@
-import json
 import random
 import test_tabs { BrowserTab, css, open_tab, wait }
 import ../answers { careless_work, true_pins }
 import ../builder/builder { build }
-import ../playing { drag, holds, middle, pin_namesakes, placing, wipe_sheet }
+import ../playing {
+  drag, holds, middle, pin_namesakes, pin_pairs, pin_truly, placing, store_work, wipe_sheet,
+}
 import ../rules/plan { old_eras }
 import ../rules/pose { Point, origin, point }
 
@@ -31,18 +32,13 @@ fn count_in_reach(tab: BrowserTab, selector: Str) -> Int {
   })
 }
 
-fn click_each(tab: BrowserTab, labels: [Str]) {
-  for label in labels { tab.click(label) }
-  wait(1s)
-}
-
 // These two false pins throw the 1816 plan of house 52 far off the bottom of the table.
 fn open_thrown_sheet() -> BrowserTab {
   tab = open_tab("/?house=52")
   tab.set_reduced_motion(true)
   pin_namesakes(tab, ["Stair", "Trapdoor", "Well", "Oak"])
   tab.click(css("#tab-1816"))
-  click_each(tab, ["Yew, 1816", "Yew, 1908", "Pond a, 1816", "Pond, 1908"])
+  pin_pairs(tab, :regency, [("Yew", "Yew"), ("Pond a", "Pond")])
   tab
 }
 
@@ -53,7 +49,8 @@ test "a sheet that two false pins throw off the table can still take a third" {
   expect tab.has_text(css(".advice"), "The walls disagree") and count_in_reach(tab, ".ring") == 7
   tab.click("Chimney, 1816")
   expect count_in_reach(tab, ".target") == 7
-  click_each(tab, ["Cancel", "Stair, 1816", "Stair, 1908"])
+  tab.click("Cancel")
+  pin_pairs(tab, :regency, [("Stair", "Stair")])
   expect tab.texts(css(".ends")) == ["Yew → Yew", "Pond a → Pond", "Stair → Stair"]
 }
 
@@ -166,7 +163,7 @@ test "after careless play, every ring, target and flag is in view on a wide scre
   tab.set_reduced_motion(true)
   for (width, height) in [(1280, 800), (320, 640), (740, 360)] {
     work = careless_work(edit rng, puzzle)
-    tab.store(:local, "houses", "[[{number},{json.encode(work)}]]")
+    store_work(tab, number, work)
     tab.resize(width, height)
     for era in old_eras {
       tab.click(css("#tab-{era.year}"))
@@ -196,15 +193,8 @@ test "on a phone, the flag on the first house's sundial can be read to its end" 
 test "the flag stays in view when false pins shrink a sheet, and the view closes in on it" {
   tab = open_tab("/?house=42")
   tab.set_reduced_motion(true)
-  for pin in true_pins(build(42), :edwardian) {
-    click_each(tab, [
-      css("#ring-{pin.above}"),
-      "{build(42).sheet(:today).name_of(pin.below)}, 2027",
-    ])
-  }
-
+  pin_truly(tab, 42, :edwardian)
   tab.click(css("#tab-1816"))
-  click_each(tab, ["Pond, 1816", "Pond, 1908", "Well a, 1816", "Well, 1908"])
-  click_each(tab, ["Pillar, 1816", "Pillar, 1908"])
+  pin_pairs(tab, :regency, [("Pond", "Pond"), ("Well a", "Well"), ("Pillar", "Pillar")])
   expect shows_flag(tab)
 }

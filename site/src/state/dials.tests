@@ -1,8 +1,9 @@
-import json
 import random { Rng }
 import test_tabs { BrowserTab, css, open_blank_tab, wait }
 import ../builder/builder { build }
-import ../playing { bring_near, middle, pin_namesakes, placing, press_keys, reads }
+import ../playing {
+  bring_near, line_up, middle, pin_namesakes, placing, press_keys, reads, store_work,
+}
 import ../rules/pose { Point, point }
 import ../rules/progress { Progress }
 
@@ -15,13 +16,6 @@ fn open_first_house(width: Int, height: Int, has_touch: Bool) -> BrowserTab {
   tab.set_frame_rate(5)
   tab.visit("/?house=1")
   tab
-}
-
-fn line_up(tab: BrowserTab) {
-  bring_near(tab)
-  press_keys(tab, "down")
-  tab.click("Snap to the walls")
-  wait(1s)
 }
 
 fn readings(tab: BrowserTab) -> Text { tab.texts(css(".reading")).join(" ") }
@@ -80,7 +74,7 @@ test "on a phone, the Scale dial's knob can be dragged to the end of its track" 
 fn store_lined_up(tab: BrowserTab) {
   var work = Progress {}
   work.on(:edwardian).resting = build(1).sheet(:edwardian).true_pose()
-  tab.store(:local, "houses", "[[1,{json.encode(work)}]]")
+  store_work(tab, 1, work)
 }
 
 test "a swipe that scrolls the page never moves the sheet, however it starts, bends or ends" {

@@ -1,9 +1,8 @@
-import json
 import test_tabs { BrowserTab, css, open_tab, wait }
 import ../art/paths { transform }
 import ../builder/builder { build }
 import ../playing {
-  advises, bring_near, drag, light_table, pin_namesakes, placing, reads, set_dials,
+  advises, bring_near, drag, light_table, pin_namesakes, placing, reads, set_dials, store_work,
 }
 import ../rules/progress { Progress }
 
@@ -123,7 +122,7 @@ test "a close sheet doesn't snap while it's held, and glides into place when it'
 fn open_with(work: Progress) -> BrowserTab {
   tab = open_tab("/?house=1")
   tab.set_reduced_motion(true)
-  tab.store(:local, "houses", "[[1,{json.encode(work)}]]")
+  store_work(tab, 1, work)
   tab
 }
 

@@ -1,8 +1,10 @@
 import json
 import test_tabs { BrowserTab, css, open_tab, wait }
-import ../answers { true_pins }
+import ../answers { add_pins, true_pins }
 import ../builder/builder { build, house_count }
-import ../playing { Deed, align_all, perform, pin_namesakes, placing, press_keys }
+import ../playing {
+  Deed, align_all, perform, pin_namesakes, placing, press_keys, saved_text, store_work,
+}
 import ../rules/ground { cell_name }
 import ../rules/plan { old_eras }
 import ../rules/progress { SheetWork }
@@ -124,12 +126,9 @@ test "no sheet loses its pins without a yes, even if its tab hadn't heard of the
   var work = Progress {}
   for age, era in old_eras {
     tab.click(css("#tab-{era.year}"))
-    for pin in true_pins(puzzle, era)[..4 - age] {
-      expect work.on(era).pins.add(pin, puzzle.house, era)
-    }
-
-    saved = "[[1,{json.encode(work)}]]"
-    tab.store(:local, "houses", saved, is_heard: is_heard)
+    add_pins(edit work, puzzle, era, true_pins(puzzle, era)[..4 - age])
+    store_work(tab, 1, work, is_heard: is_heard)
+    saved = saved_text(1, work)
     tab.click(css("#ring-0"))
     tab.click("Start this sheet again")
     expect tab.stored(:local, "houses") == saved
@@ -149,7 +148,7 @@ test "no sheet loses its pins without a yes, even if its tab hadn't heard of the
   tab.click("Start this sheet again")
   tab.click("Start again")
   work.on(:jacobean) = SheetWork {}
-  expect tab.stored(:local, "houses") == "[[1,{json.encode(work)}]]"
+  expect tab.stored(:local, "houses") == saved_text(1, work)
 }
 
 test "a reload keeps the tab's house, whatever other tabs have opened since" {
@@ -285,11 +284,8 @@ test "in every house, the page opens saved true pins as settled, with the shaft'
   for house in 1..=house_count {
     puzzle = build(house)
     var work = Progress {}
-    for era in old_eras {
-      for pin in true_pins(puzzle, era) { expect work.on(era).pins.add(pin, puzzle.house, era) }
-    }
-
-    tab.store(:local, "houses", "[[{house},{json.encode(work)}]]", is_heard: false)
+    for era in old_eras { add_pins(edit work, puzzle, era, true_pins(puzzle, era)) }
+    store_work(tab, house, work, is_heard: false)
     tab.visit("/?house={house}")
     expect tab.count(css(".stage .is-settled")) == 4
     expect tab.attribute(css(".lit"), "data-cell") == cell_name(puzzle.house.shaft)

@@ -1,9 +1,8 @@
-import json
 import random
 import test_tabs { BoundingBox, BrowserTab, css, open_tab, wait }
-import ../answers { careless_work, possible_pins }
+import ../answers { add_pins, careless_work, possible_pins }
 import ../builder/builder { HouseNumber, build, house_count }
-import ../playing { align_all, holds, light_table, middle, pin_namesakes, pin_pairs }
+import ../playing { align_all, holds, light_table, middle, pin_namesakes, pin_pairs, store_work }
 import ../rules/plan { old_eras }
 import ../rules/pose { point }
 import ../rules/sheet { Sheet }
@@ -161,7 +160,7 @@ test "after careless play, each name above or beneath is whole, or else had no r
   tab = open_tab("/?house={number}")
   tab.set_reduced_motion(true)
   for (width, height) in [(320, 700), (740, 360), (1280, 800)] {
-    tab.store(:local, "houses", "[[{number},{json.encode(careless_work(edit rng, puzzle))}]]")
+    store_work(tab, number, careless_work(edit rng, puzzle))
     tab.resize(width, height)
     for era in old_eras {
       (above, below) = (labels_of(puzzle.sheet(era)), labels_of(puzzle.sheet(era.later())))
@@ -210,12 +209,10 @@ test "however a sheet is pinned, no other pin covers the flag or the flagged pin
     puzzle = build(number)
     var work = careless_work(edit rng, puzzle)
     for era in old_eras {
-      for pin in rng.sample(possible_pins(puzzle, era), 3) {
-        expect work.on(era).pins.add(pin, puzzle.house, era)
-      }
+      add_pins(edit work, puzzle, era, rng.sample(possible_pins(puzzle, era), 3))
     }
 
-    tab.store(:local, "houses", "[[{number},{json.encode(work)}]]")
+    store_work(tab, number, work)
     tab.visit("/?house={number}")
     for era in old_eras {
       tab.click(css("#tab-{era.year}"))

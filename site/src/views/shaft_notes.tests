@@ -1,9 +1,8 @@
-import json
 import random
 import test_tabs { BrowserTab, css, open_tab }
 import ../answers { careless_work }
 import ../builder/builder { build }
-import ../playing { align_all, glowing }
+import ../playing { align_all, glowing, store_work }
 import ../rules/stack { lay, lit_cells }
 
 with test_tabs
@@ -44,7 +43,7 @@ test "however the sheets lie, the cells that a screen reader is told of are just
       .filled_by(60, _ => careless_work(edit rng, puzzle))
       .sorted_by(work => lit_cells(puzzle.sheets, lay(puzzle, work).map(layer => layer.pose)).size)
     for i in 0..stacks.size by 10 {
-      tab.store(:local, "houses", "[[{number},{json.encode(stacks[i])}]]")
+      store_work(tab, number, stacks[i])
       cells = cells_drawn_lit(tab)
       expect glowing(tab) == ["Glowing: {if cells.is_empty() { "none" } else { cells.join(", ") }}"]
       counts.add(min(cells.size, 2))

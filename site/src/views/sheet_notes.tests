@@ -1,9 +1,8 @@
-import json
 import test_tabs { BrowserTab, css, open_tab, wait }
 import ../builder/builder { build }
 import ../playing {
   advises, align_all, bring_near, glowing, light_table, pin_namesakes, placing, press_keys, reads,
-  set_dials, wipe_sheet,
+  saved_text, set_dials, store_work, wipe_sheet,
 }
 import ../rules/pins { Pin }
 import ../rules/pose { Pose, point }
@@ -85,10 +84,10 @@ test "a snap goes by what another tab has saved, even if this one hadn't heard" 
   // The other tab has pulled the well's pin, and pinned the sundial, which is false.
   var work = Progress {}
   work.make(build(1).house, :edwardian, :pin(Pin { above: 5, below: 6 }, Pose {}))
-  saved = "[[1,{json.encode(work)}]]"
-  tab.store(:local, "houses", saved, is_heard: false)
+  store_work(tab, 1, work, is_heard: false)
   tab.click(snap_button)
-  expect tab.stored(:local, "houses") == saved and tab.texts(css(".ends")) == ["Sundial → Sundial"]
+  expect tab.stored(:local, "houses") == saved_text(1, work)
+  expect tab.texts(css(".ends")) == ["Sundial → Sundial"]
 }
 
 test "the keyboard keeps its place when another tab's move takes the button away" {
