@@ -2,7 +2,7 @@ import random
 import test_tabs { BrowserTab, css, open_tab }
 import ../answers { careless_work }
 import ../builder/builder { build }
-import ../playing { align_all, glowing, store_work }
+import ../playing { advises, align_all, glowing, press_keys, store_work }
 import ../rules/stack { lay, lit_cells }
 
 with test_tabs
@@ -53,4 +53,31 @@ test "however the sheets lie, the cells that a screen reader is told of are just
   }
 
   expect counts.has(0) and counts.has(2)
+}
+
+test "once the last house is solved, no cells are said to glow, and the link leads to the first" {
+  set_time_limit(120s)
+  tab = open_tab("/?house=60")
+  tab.click(css("#tab-shaft"))
+  expect tab.texts(css("#houses")) == ["Quince End"] and glowing(tab).size == 1
+  press_keys(tab, "right right right right right down down")
+  tab.click("Drill at E3")
+  expect advises(tab, "You found it with your first hole, and no hints. Not a stone was harmed.")
+  expect glowing(tab).is_empty()
+  expect tab.attribute("On to Wren Court", "href") == "?house=1"
+}
+
+test "the verdict counts one wrong hole, and the hints of two sheets" {
+  set_time_limit(120s)
+  tab = open_tab("/?house=1")
+  for year in [1908, 1816] {
+    tab.click(css("#tab-{year}"))
+    tab.click("Hint from the archive")
+  }
+
+  tab.click(css("#tab-shaft"))
+  press_keys(tab, "right right enter")
+  expect tab.texts(css(".strike")) == ["At B1 the drill struck a wall of 2027."]
+  press_keys(tab, "left down enter")
+  expect advises(tab, "You found it after 1 wrong hole, with 2 hints.")
 }
