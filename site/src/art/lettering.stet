@@ -1,7 +1,7 @@
 // What the surveyors wrote on their sheets.
-import ../rules/ground { Rect }
 import ../rules/plan { Era }
 import ../rules/pose { Point, Pose, point }
+import ../rules/rect { Rect }
 import ../rules/sheet { Sheet }
 
 // There's one for each era, in the same order.

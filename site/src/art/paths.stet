@@ -1,7 +1,7 @@
 // Turns plans into SVG's path data.
-import ../rules/ground { Rect, Spot }
 import ../rules/plan { Plan }
 import ../rules/pose { Point, Pose, Segment }
+import ../rules/rect { Rect, Spot }
 
 pub fn transform(pose: Pose) -> Text {
   "translate({xy(pose.shift)}) rotate({pose.degrees.to_fixed(2)}) scale({pose.scale.to_fixed(4)})"

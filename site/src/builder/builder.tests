@@ -1,9 +1,9 @@
 import codec
 import sha256
 import ../rules/fit { Fit, Link }
-import ../rules/ground { Rect }
 import ../rules/plan { old_eras }
 import ../rules/pose { Point, Pose, shortest_turn }
+import ../rules/rect { Rect }
 import ../rules/sheet { Sheet }
 
 // This finds the clear cells a different way from the rules, by painting each wall onto the grid.

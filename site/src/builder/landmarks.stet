@@ -1,7 +1,8 @@
 // Proposes each century's wells, chimneys and trees: some that survive, and some that only seem to.
 import random { Rng }
-import ../rules/ground { Cell, Spot, cell_size, columns, grid, rows, square }
+import ../rules/ground { Cell, cell_size, columns, grid, rows, square }
 import ../rules/plan { Era, Feature, Kind, Plan, feature_count }
+import ../rules/rect { Spot }
 
 // Features keep this far apart, so that a finger can tell them from each other.
 const elbow_room = 400.0

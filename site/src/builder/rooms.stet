@@ -4,9 +4,10 @@
 // plainly in a cell or plainly out of it, and one more just outside each edge of the grid. Rooms
 // are laid out in lane numbers, and only then turned into centimeters.
 import random { Rng }
-import ../rules/ground { Rect, cell_size, columns, rows }
+import ../rules/ground { cell_size, columns, rows }
 import ../rules/house { only_clear_cell }
 import ../rules/plan { Era, Plan }
+import ../rules/rect { Rect }
 
 const narrowest_room = 2
 const largest_room = 15

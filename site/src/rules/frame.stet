@@ -3,6 +3,7 @@
 // False pins can throw a sheet far off the table, or shrink it until its rings lie in a heap, and
 // each sheet passes that on to the next. So the view has no limit on where it goes or how it zooms.
 import ./pose { Bounds, Point, point }
+import ./rect { Rect }
 
 // A ring is one size on the screen, so the view is measured in steps, which are too. It's always
 // this many steps across and down, which is the shape of `table_top`.
@@ -75,9 +76,9 @@ pub fn Frame.around(wanted: [Ring], others: [Ring]) -> Frame {
   // The view stays on the whole table for as long as that will do.
   claim if suits(whole_table, wanted) and shows_all(whole_table, others) { result == whole_table }
 
-  (near, all) = (Extent.of(wanted), Extent.of(wanted + others))
-  roomy = max(all.smallest_step(), whole_table.step)
-  step = max(uncrowded_step(wanted, roomy), near.smallest_step())
+  (near, all) = (extent_of(wanted), extent_of(wanted + others))
+  roomy = max(smallest_step(all), whole_table.step)
+  step = max(uncrowded_step(wanted, roomy), smallest_step(near))
   centered = Frame {
     left: whole_table.left + steps_across / 2 * (whole_table.step - step),
     top: whole_table.top + steps_down / 2 * (whole_table.step - step),
@@ -87,20 +88,18 @@ pub fn Frame.around(wanted: [Ring], others: [Ring]) -> Frame {
   centered.slid_to(all).slid_to(near)
 }
 
-// The box that holds the middles of some rings.
-data Extent { left: Int, top: Int, right: Int, bottom: Int }
-
-fn Extent.of(rings: [Ring]) -> Extent {
+// The box that holds the middles of some rings, in millimeters.
+fn extent_of(rings: [Ring]) -> Rect {
   (xs, ys) = (rings.map(ring => Int(ring.x)), rings.map(ring => Int(ring.y)))
   (some(left), some(top), some(right), some(bottom)) =
     (xs.min(), ys.min(), xs.max(), ys.max()) else panic("there's always a ring")
-  Extent { left, top, right, bottom }
+  Rect { left, top, right, bottom }
 }
 
 // A view with a smaller step than this couldn't hold all of the rings.
-fn Extent.smallest_step(self) -> Int {
-  across = (@right - @left).ceil_div(steps_across - 2 * ring_steps)
-  down = (@bottom - @top).ceil_div(steps_down - 2 * ring_steps)
+fn smallest_step(extent: Rect) -> Int {
+  across = extent.width().ceil_div(steps_across - 2 * ring_steps)
+  down = extent.height().ceil_div(steps_down - 2 * ring_steps)
   max(max(across, down), 1)
 }
 
@@ -120,7 +119,7 @@ fn uncrowded_step(rings: [Ring], limit: Int) -> Int {
   step
 }
 
-fn Frame.slid_to(self, extent: Extent) -> Frame {
+fn Frame.slid_to(self, extent: Rect) -> Frame {
   room = ring_steps * @step
   Frame {
     left: nearest_between(@left, extent.left - room, extent.right + room - steps_across * @step),

@@ -1,6 +1,7 @@
 // A house that keeps the puzzle's promises. Anything may propose one, and `House.check` decides.
-import ./ground { Cell, Spot, cell_count, square }
+import ./ground { Cell, cell_count, square }
 import ./plan { Era, Plan, era_count, feature_count }
+import ./rect { Spot }
 
 pub type House { pub readonly plans: List<Plan>, pub readonly shaft: Cell }
   claim @plans.size == era_count

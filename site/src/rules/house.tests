@@ -1,5 +1,5 @@
-import ./ground { Rect }
 import ./plan { Feature }
+import ./rect { Rect }
 
 fn well_at(x: Int) -> Feature { Feature { kind: :well, spot: Spot { x, y: -300 } } }
 

@@ -1,6 +1,6 @@
 // Finds a place on the glass for each ring's name, so that a name that's shown can be read.
 // Lengths here are whole pixels.
-import ./ground { Rect }
+import ./rect { Rect }
 
 // A ring is singled out if it's chosen, pointed at or reached by the keyboard.
 pub data Label { ring: Rect, width: Int, height: Int, is_singled_out: Bool = false }
@@ -149,7 +149,6 @@ fn Scene.rings_hidden_by(self, place: Rect) -> Int {
 }
 
 fn shared_area(a: Rect, b: Rect) -> Int {
-  across = min(a.right, b.right) - max(a.left, b.left)
-  down = min(a.bottom, b.bottom) - max(a.top, b.top)
-  max(across, 0) * max(down, 0)
+  shared = a.overlap(b)
+  if shared.is_inside_out() { 0 } else { shared.area() }
 }

@@ -1,6 +1,7 @@
-// The house as it stood in one century.
+// The house as it stood in one century. Lengths are whole centimeters on the ground.
 import json { Json }
-import ./ground { Cell, Rect, Spot, square }
+import ./ground { Cell, square }
+import ./rect { Rect, Spot }
 
 // The eras are in the order that their sheets are stacked, with today's at the bottom.
 pub table Era | year: Int | wall_thickness: Int {

@@ -1,11 +1,12 @@
 // Lays the sheets on the light table, each fitted to the one beneath. Today's plan is taped down,
 // so the table's coordinates are the ground's.
 import ./fit { Fit, Link, limited_scale }
-import ./ground { Cell, Rect, cell_count, square }
+import ./ground { Cell, cell_count, square }
 import ./pins { Pin, Pins }
 import ./plan { era_count, feature_count }
 import ./pose { Bounds, Pose, point, shortest_turn }
 import ./progress { Progress, SheetWork }
+import ./rect { Rect }
 import ./sheet { Puzzle, Sheet }
 
 pub const table_top = Bounds { low: point(-600.0, -520.0), high: point(2600.0, 1800.0) }

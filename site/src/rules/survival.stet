@@ -1,9 +1,9 @@
 // Finds the stretches of wall that survived from one plan to the next. A wall is taken as its
-// middle line, which is a side of a room, so a stretch is a rectangle with no thickness.
-import ./ground { Rect, Spot }
+// middle line, which is a side of a room. Lengths are whole centimeters on the ground.
 import ./plan { Plan }
+import ./rect { Line, Rect, Spot }
 
-spec fn joins(lines: [Rect], a: Spot, b: Spot) -> Bool {
+spec fn joins(lines: [Line], a: Spot, b: Spot) -> Bool {
   any line in lines { line.has(a) and line.has(b) }
 }
 
@@ -16,7 +16,7 @@ spec fn are_adjacent(a: Spot, b: Spot) -> Bool {
   (b.x == a.x + 1 and b.y == a.y) or (b.x == a.x and b.y == a.y + 1)
 }
 
-pub fn surviving_walls(older: Plan, later: Plan) -> List<Rect> {
+pub fn surviving_walls(older: Plan, later: Plan) -> List<Line> {
   // A centimeter of wall is listed just if both plans have it.
   claim every a: Spot {
     every b: Spot {
@@ -41,7 +41,7 @@ pub fn surviving_walls(older: Plan, later: Plan) -> List<Rect> {
   join_up(shared_pieces(middle_lines(older), middle_lines(later)))
 }
 
-fn middle_lines(plan: Plan) -> List<Rect> {
+fn middle_lines(plan: Plan) -> List<Line> {
   claim every line in result { line.left == line.right or line.top == line.bottom }
   claim every a: Spot {
     every b: Spot { joins(result, a, b) == has_wall(plan, a, b) }
@@ -50,7 +50,7 @@ fn middle_lines(plan: Plan) -> List<Rect> {
   plan.rooms.flat_map(room => room.sides())
 }
 
-fn shared_pieces(lines: [Rect], others: [Rect]) -> List<Rect> {
+fn shared_pieces(lines: [Line], others: [Line]) -> List<Line> {
   proved require every line in lines { line.left == line.right or line.top == line.bottom }
 
   claim every piece in result { is_stretch(piece) }
@@ -70,13 +70,13 @@ fn is_stretch(rect: Rect) -> Bool {
 }
 
 // No stretch of these could be joined to another.
-spec fn are_separate(stretches: [Rect]) -> Bool {
+spec fn are_separate(stretches: [Line]) -> Bool {
   every i, stretch in stretches {
     is_stretch(stretch) and every j in 0..i { not runs_into(stretch, stretches[j]) }
   }
 }
 
-fn join_up(pieces: [Rect]) -> List<Rect> {
+fn join_up(pieces: [Line]) -> List<Line> {
   proved require every piece in pieces { is_stretch(piece) }
 
   claim are_separate(result)
@@ -86,14 +86,14 @@ fn join_up(pieces: [Rect]) -> List<Rect> {
     }
   }
 
-  var stretches = List<Rect>()
+  var stretches = List<Line>()
   for piece in pieces { stretches = with_piece(stretches, piece) }
 
   stretches
 }
 
 // The piece is joined up with any stretches that it runs into.
-fn with_piece(stretches: [Rect], piece: Rect) -> List<Rect> {
+fn with_piece(stretches: [Line], piece: Line) -> List<Line> {
   proved require are_separate(stretches) and is_stretch(piece)
 
   claim are_separate(result)
@@ -127,7 +127,7 @@ fn with_piece(stretches: [Rect], piece: Rect) -> List<Rect> {
   stretches.filter(other => not runs_into(piece, other)) + [whole]
 }
 
-fn runs_into(a: Rect, b: Rect) -> Bool { a.touches(b) and is_stretch(span(a, b)) }
+fn runs_into(a: Line, b: Line) -> Bool { a.touches(b) and is_stretch(span(a, b)) }
 
 fn span(a: Rect, b: Rect) -> Rect {
   Rect {

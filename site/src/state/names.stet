@@ -2,10 +2,10 @@
 // and its fonts. Places come from the game, so they're right for when the view has come to rest.
 import browser
 import page
-import ../rules/ground { Rect }
 import ../rules/naming { Label, Scene }
 import ../rules/plan { FeatureId }
 import ../rules/pose { Bounds, Point, origin, point }
+import ../rules/rect { Rect }
 import ./camera
 import ./game
 import ./thread

@@ -1,9 +1,10 @@
 // The finished job: the five centuries drawn apart as floors, with the shaft running through them.
 import ../art/paths { polygon, rectangles, xy }
-import ../rules/ground { Cell, Spot, cell_name, grid, square }
+import ../rules/ground { Cell, cell_name, grid, square }
 import ../rules/house { House }
 import ../rules/plan { Era, Plan }
 import ../rules/pose { Point, point }
+import ../rules/rect { Spot }
 
 // The ground is seen from above and to one side, so a step across it or down it looks like these.
 const across = point(0.92, 0.1)
