@@ -149,6 +149,7 @@ test "the first screen says what the job is, and the instructions open and close
     expect tab.has_text(css("dialog"), words)
   }
 
+  // They once called the flag a good guide among five pins, but even there it can be on a true one.
   expect not tab.has_text(css("dialog"), "good guide")
   tab.click("Close")
   expect tab.count(css("dialog")) == 0

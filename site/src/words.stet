@@ -1,10 +1,11 @@
 // What the page says about the state of play.
 import ./builder/builder { HouseNumber }
-import ./rules/agreement { Percent, noise }
+import ./rules/agreement { Percent }
 import ./rules/fit { Fit, strain_of }
 import ./rules/ground { Cell, cell_name }
 import ./rules/handling { Freedom }
 import ./rules/plan { Era, Kind }
+import ./rules/pose { rounding_noise }
 import ./rules/sheet { Sheet }
 
 // The lists' sizes have no common factor, so no pair comes round again until all have been used.
@@ -47,7 +48,7 @@ pub fn standing_of(fit: Fit) -> Standing {
 
 pub fn advice(fit: Fit, sheet: Sheet, agreement: Percent) -> Text {
   degrees_out = fit.pose.after(sheet.survey).degrees.abs()
-  if fit.errors_mm.size < 2 and agreement >= 80 and degrees_out > 90.0 + noise {
+  if fit.errors_mm.size < 2 and agreement >= 80 and degrees_out > 90.0 + rounding_noise {
     return "These walls match, but the sheet is the wrong way round."
   }
 

@@ -25,12 +25,12 @@ table room_names(era: Era) -> List<Text> {
 }
 
 // `pose` places the words on the paper.
-pub data Label { key words: Text, pose: Pose }
+pub data RoomLabel { key words: Text, pose: Pose }
 
-pub fn room_labels(sheet: Sheet) -> List<Label> {
+pub fn room_labels(sheet: Sheet) -> List<RoomLabel> {
   names = room_names(sheet.era)
   rooms = sheet.plan.rooms.sorted_by(room => -room.area())
-  List.filled_by(min(names.size, rooms.size), i => Label {
+  List.filled_by(min(names.size, rooms.size), i => RoomLabel {
     words: copy names[i],
     pose: label_pose(sheet, rooms[i]),
   })

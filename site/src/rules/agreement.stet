@@ -1,12 +1,9 @@
 // Measures how far the surviving walls of two sheets agree. Lengths are in centimeters, on the
 // ground as the sheet beneath shows it.
-import ./pose { Point, Pose, Segment }
+import ./pose { Point, Pose, Segment, rounding_noise }
 
-// The arrows and dials can land exactly on a limit, and rounding noise mustn't put them over it.
-pub const noise = 1e-6
-
-const reach = 30.0 + noise
-const widest_angle = 5.0 + noise
+const reach = 30.0 + rounding_noise
+const widest_angle = 5.0 + rounding_noise
 
 pub type Percent = Int where 0 <= it <= 100
 

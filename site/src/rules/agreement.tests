@@ -54,8 +54,8 @@ test "in every house, a settled sheet reads 100%, and two or more pins with a fa
   }
 }
 
-// The rest is a slow model, which asks the ticket's question of a point every two centimeters or
-// so.
+// The rest is a slow model. It takes a point every two centimeters or so, and asks whether that's
+// within 30 cm of a wall of the other sheet that runs within 5° of its own.
 fn distance(at: Point, line: Segment) -> F64 {
   run = line.to - line.from
   (line.from + run * ((at - line.from).dot(run) / run.dot(run)).clamp(0.0, 1.0) - at).length()

@@ -3,10 +3,10 @@
 import ./rect { Rect }
 
 // A ring is singled out if it's chosen, pointed at or reached by the keyboard.
-pub data Label { ring: Rect, width: Int, height: Int, is_singled_out: Bool = false }
+pub data RingLabel { ring: Rect, width: Int, height: Int, is_singled_out: Bool = false }
 
 // The `fixtures` are the pins' heads, the flag, the count of lit cells and the walls' figure.
-pub data Scene { glass: Rect, fixtures: List<Rect>, labels: List<Label> }
+pub data Scene { glass: Rect, fixtures: List<Rect>, labels: List<RingLabel> }
 
 spec fn are_apart(a: Rect, b: Rect) -> Bool {
   a.right < b.left or b.right < a.left or a.bottom < b.top or b.bottom < a.top
@@ -46,7 +46,7 @@ spec fn are_at_home(scene: Scene, places: [Rect?]) -> Bool {
   }
 }
 
-spec fn has_no_room(label: Label, scene: Scene, places: [Rect?]) -> Bool {
+spec fn has_no_room(label: RingLabel, scene: Scene, places: [Rect?]) -> Bool {
   every side in label.sides() {
     not lies_within(side, scene.glass)
       or not avoids(side, scene.fixtures)
@@ -88,7 +88,7 @@ fn Scene.fill(self, edit places: List<Rect?>) {
 
 // This name may slide onto the glass, and lie over the fixtures. If others that are singled out
 // have taken all its sides, it goes in the nearest row that's free.
-fn Scene.insist(self, label: Label, places: [Rect?]) -> Rect? {
+fn Scene.insist(self, label: RingLabel, places: [Rect?]) -> Rect? {
   sides = label.sides().map(side => @slid_onto_glass(side))
   best = sides
     .filter(side => @is_free(side, places))
@@ -103,7 +103,7 @@ fn Scene.insist(self, label: Label, places: [Rect?]) -> Rect? {
 }
 
 // These are below the ring, above it, and to its right and left. A tie goes to the first.
-fn Label.sides(self) -> List<Rect> {
+fn RingLabel.sides(self) -> List<Rect> {
   claim result.size == 4
   claim result[0].top == @ring.bottom + 1 and result[1].bottom == @ring.top - 1
   claim result[2].left == @ring.right + 1 and result[3].right == @ring.left - 1
@@ -126,7 +126,7 @@ fn Label.sides(self) -> List<Rect> {
   ]
 }
 
-fn Label.at(self, left: Int, top: Int) -> Rect {
+fn RingLabel.at(self, left: Int, top: Int) -> Rect {
   Rect { left, top, right: left + @width, bottom: top + @height }
 }
 

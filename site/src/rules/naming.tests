@@ -3,12 +3,12 @@ import random
 // This is a small phone's, where a ring is 24 pixels across and a name up to 51 by 13.
 const glass = Rect { left: 0, top: 0, right: 300, bottom: 260 }
 
-fn label_at(x: Int, y: Int, is_singled_out: Bool = false) -> Label {
+fn label_at(x: Int, y: Int, is_singled_out: Bool = false) -> RingLabel {
   ring = Rect { left: x, top: y, right: x, bottom: y }.grown(12)
-  Label { ring, width: 50, height: 12, is_singled_out }
+  RingLabel { ring, width: 50, height: 12, is_singled_out }
 }
 
-fn corners(labels: [Label], fixtures: [Rect] = []) -> List<(Int, Int)?> {
+fn corners(labels: [RingLabel], fixtures: [Rect] = []) -> List<(Int, Int)?> {
   scene = Scene { glass, fixtures: copy fixtures, labels: copy labels }
   scene.place_names().map(place => place.map(it => (it.left, it.top)))
 }
@@ -46,7 +46,7 @@ test "three names that are singled out are all shown, in any heap on or off the 
   var rng = random.new(seed)
   for _ in 0..200 {
     (x, y) = (rng.between(-60, 360), rng.between(-60, 320))
-    labels = List.filled_by(8, i => Label {
+    labels = List.filled_by(8, i => RingLabel {
       ..label_at(x + rng.between(-20, 20), y + rng.between(-20, 20), is_singled_out: i >= 5),
       width: rng.between(20, 60),
     })

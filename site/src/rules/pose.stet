@@ -8,6 +8,10 @@ pub fn point(x: F64, y: F64) -> Point { Vec2 { x, y } }
 
 pub const origin = point(0.0, 0.0)
 
+// The arrows and dials can land exactly on a limit, and rounding mustn't put them over it. So a
+// limit on a length or an angle that's worked out from poses allows this much more.
+pub const rounding_noise = 1e-6
+
 // A pose scales evenly about the origin, turns about it, and then slides. It has no way to say
 // "stretch", "shear" or "mirror", so no fit can do those.
 pub data Pose { shift: Point = origin, degrees: F64 = 0.0, scale: F64 = 1.0 }

@@ -1,13 +1,12 @@
 // Decides whether a sheet is close enough to snap to the walls beneath, and where that puts it.
-import ./agreement { noise }
 import ./fit { largest_scale, smallest_scale }
 import ./pins { Pins }
-import ./pose { Pose, Segment }
+import ./pose { Pose, Segment, rounding_noise }
 import ./sheet { Sheet }
 import ./stack { Layer, table_top }
 
 // This is in centimeters, on the plan beneath.
-const reach = 100.0 + noise
+const reach = 100.0 + rounding_noise
 
 // Returns where the sheet is to rest, or none if it isn't close. The `walls` are those that
 // survived. A pin has its say as ever, and so leaves the sheet only the pose's turn and scale.

@@ -2,7 +2,7 @@
 // and its fonts. Places come from the game, so they're right for when the view has come to rest.
 import browser
 import page
-import ../rules/naming { Label, Scene }
+import ../rules/naming { RingLabel, Scene }
 import ../rules/plan { FeatureId }
 import ../rules/pose { Bounds, Point, origin, point }
 import ../rules/rect { Rect }
@@ -78,11 +78,11 @@ pub fn blur(ring: RingId) {
   if @reached == ring { @reached = none }
 }
 
-fn label_of(ring: RingId) -> Label {
+fn label_of(ring: RingId) -> RingLabel {
   is_chosen = ring is :above(id) and game.picked == id
 
   size = size_of(:name(ring))
-  Label {
+  RingLabel {
     ring: rect_around(:ring(ring), middle_of(ring)),
     width: size.x.ceil().to_int_clamped(),
     height: size.y.ceil().to_int_clamped(),
