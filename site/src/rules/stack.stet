@@ -1,6 +1,6 @@
 // Lays the sheets on the light table, each fitted to the one beneath. Today's plan is taped down,
 // so the table's coordinates are the ground's.
-import ./fit { Fit, Link, limited_scale }
+import ./fit { Fit, Link, Strain, limited_scale, strain_of }
 import ./ground { Cell, cell_count, square }
 import ./pins { Pin, Pins }
 import ./plan { era_count, feature_count }
@@ -11,8 +11,14 @@ import ./sheet { Puzzle, Sheet }
 
 pub const table_top = Bounds { low: point(-600.0, -520.0), high: point(2600.0, 1800.0) }
 
+// A pin, and what the fit made of it. The oldest is number 1. No feature has two pins, so a view
+// can key these by either end.
+pub data FittedPin { pin: Pin, number: Int, error_mm: Int, is_flagged: Bool }
+
+pub fn FittedPin.strain(self) -> Strain { strain_of(@error_mm) }
+
 // `pose` takes the paper to the table.
-pub data Layer { pose: Pose, fit: Fit }
+pub data Layer { pose: Pose, fit: Fit, pins: List<FittedPin> }
 
 // The errors are those of the sheet's own pins, oldest first, so the flag and the word "settled"
 // are about the pins that the player sees.
@@ -24,6 +30,16 @@ spec fn is_fit_of(fit: Fit, pins: Pins, sheet: Sheet, beneath: Sheet) -> Bool {
     }
 }
 
+// Every pin is listed, in order, with its own error, and the flag is on the fit's choice alone.
+spec fn lists_pins(layer: Layer, pins: Pins) -> Bool {
+  layer.pins.size == pins.all.size and every i, fitted in layer.pins {
+    fitted.pin == pins.all[i]
+      and fitted.number == i + 1
+      and fitted.error_mm == layer.fit.errors_mm[i]
+      and fitted.is_flagged == (layer.fit.flagged == i)
+  }
+}
+
 // There's a layer for each era, from the bottom up.
 pub fn lay(puzzle: Puzzle, progress: Progress) -> List<Layer> {
   claim result.size == era_count
@@ -31,8 +47,10 @@ pub fn lay(puzzle: Puzzle, progress: Progress) -> List<Layer> {
     is_fit_of(result[i].fit, progress.sheets[i].pins, puzzle.sheets[i], puzzle.sheets[i - 1])
   }
 
+  claim every i in 1..era_count { lists_pins(result[i], progress.sheets[i].pins) }
+
   taped = puzzle.sheet(:today).true_pose()
-  var layers: List<Layer> = [Layer { pose: taped, fit: Fit([], taped) }]
+  var layers: List<Layer> = [Layer { pose: taped, fit: Fit([], taped), pins: [] }]
   for i in 1..puzzle.sheets.size {
     layers.push(
       lay_one(puzzle.sheets[i], progress.sheets[i], puzzle.sheets[i - 1], layers[i - 1].pose)
@@ -48,11 +66,19 @@ fn lay_one(sheet: Sheet, work: SheetWork, beneath: Sheet, beneath_pose: Pose) ->
   proved require sheet.marks.size == feature_count and beneath.marks.size == feature_count
 
   claim is_fit_of(result.fit, work.pins, sheet, beneath)
+  claim lists_pins(result, work.pins)
 
   ground_to_table = beneath_pose.after(beneath.survey)
   links = work.pins.all.map(pin => link_of(pin, sheet, beneath))
   fit = Fit(links, ground_to_table.inverse().after(within_reach(work.resting)))
-  Layer { pose: ground_to_table.after(fit.pose), fit }
+  pins = List.filled_by(links.size, i => FittedPin {
+    pin: work.pins.all[i],
+    number: i + 1,
+    error_mm: fit.errors_mm[i],
+    is_flagged: fit.flagged == i,
+  })
+
+  Layer { pose: ground_to_table.after(fit.pose), fit, pins }
 }
 
 fn link_of(pin: Pin, sheet: Sheet, beneath: Sheet) -> Link {

@@ -32,6 +32,7 @@ pub live top = if @stage is :pinning(era) { era } else { Era.jacobean }
 
 pub live top_sheet = @puzzle.sheet(@top)
 pub live top_layer = @layers[Int(@top)]
+pub live pins = @top_layer.pins
 pub live work = @progress.on(@top)
 pub live freedom = freedom_with(@work.pins)
 pub live drawn_pose = glide.toward(@top_layer.pose)

@@ -6,6 +6,7 @@ import ../rules/naming { RingLabel, Scene }
 import ../rules/plan { FeatureId }
 import ../rules/pose { Bounds, Point, origin, point }
 import ../rules/rect { Rect }
+import ../rules/stack { FittedPin }
 import ./camera
 import ./game
 import ./thread
@@ -37,13 +38,10 @@ live rings: List<RingId> = if game.picked is some(picked) {
   List.filled_by(game.marks_above.size, id => RingId.above(id))
 }
 
-live heads = game.work.pins.all.map(pin => pixel_of(camera.head_of(pin)))
-
 live scene = Scene {
   glass: @glass.grown(-rim),
   fixtures: [rect_of(:light_count, origin), rect_of(:agreement, origin)]
-    + @heads.map(at => rect_around(:head, at))
-    + flag_rects(),
+    + game.pins.flat_map(fitted => rects_of_pin(fitted)),
   labels: @rings.map(ring => label_of(ring)),
 }
 
@@ -90,9 +88,10 @@ fn label_of(ring: RingId) -> RingLabel {
   }
 }
 
-fn flag_rects() -> List<Rect> {
-  worst = game.top_layer.fit.flagged else return []
-  [rect_of(:flag, @heads[worst])]
+fn rects_of_pin(fitted: FittedPin) -> List<Rect> {
+  at = pixel_of(camera.head_of(fitted.pin))
+  head = rect_around(:head, at)
+  if fitted.is_flagged { [head, rect_of(:flag, at)] } else { [head] }
 }
 
 fn middle_of(ring: RingId) -> Point {

@@ -1,7 +1,6 @@
 // The light table, with the sheets stacked on it.
 import browser
 import ../art/paths { spring, transform, xy }
-import ../rules/fit { strain_of }
 import ../rules/plan { Era }
 import ../rules/stack { table_top }
 import ../state/camera
@@ -94,11 +93,10 @@ view Backdrop() {
 
 // Each pin's two features are joined by a spring, which is as long as the pin's error.
 view Springs() {
-  for i, pin in game.work.pins.all key pin.above {
-    error = game.top_layer.fit.errors_mm.get(i) else continue
+  for fitted in game.pins key fitted.pin.above {
     <path
-      class="spring {strain_of(error).name}"
-      d={spring(game.marks_above[pin.above], game.marks_below[pin.below])}
+      class="spring {fitted.strain().name}"
+      d={spring(game.marks_above[fitted.pin.above], game.marks_below[fitted.pin.below])}
     />
   }
 }

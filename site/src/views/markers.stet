@@ -1,20 +1,17 @@
 // The rings and pins are HTML laid over the table, so they stay upright and one size.
 import browser
 import icons { Icon }
-import ../rules/fit { strain_of }
 import ../rules/plan { FeatureId }
 import ../rules/pose { Point }
-import ../rules/stack { table_top }
+import ../rules/stack { FittedPin, table_top }
 import ../state/camera
 import ../state/game
 import ../state/names { RingId }
 import ../state/thread
 import ../words { length_text }
 
-// Each pin comes with its index. The flagged one is drawn last, so that no other can cover it.
-live stacked_pins = List
-  .filled_by(game.work.pins.all.size, i => (i, game.work.pins.all[i]))
-  .sorted_by(((i, _)) => game.top_layer.fit.flagged == i)
+// The flagged pin is drawn last, so that no other can cover it.
+live stacked_pins = game.pins.sorted_by(fitted => fitted.is_flagged)
 
 pub view Markers() {
   for id, at in game.marks_above key id {
@@ -25,9 +22,11 @@ pub view Markers() {
       <Anchor at={at}><Target id={id} picked={picked}/></Anchor>
     }
   }
-  for (i, pin) in @stacked_pins key pin.below {
-    at = camera.head_of(pin)
-    <Anchor at={at}><PinHead index={i} place={camera.place_of(at)}/></Anchor>
+
+  // A head goes by the feature beneath, where it sits, so a pin that moves is pushed in afresh.
+  for fitted in @stacked_pins key fitted.pin.below {
+    at = camera.head_of(fitted.pin)
+    <Anchor at={at}><PinHead fitted={fitted} place={camera.place_of(at)}/></Anchor>
   }
 }
 
@@ -104,28 +103,27 @@ view Target(id: FeatureId, picked: FeatureId) {
 }
 
 // Near an edge of the view, the flag flies away from it.
-view PinHead(index: Int, place: Point) {
-  error = game.top_layer.fit.errors_mm.get(index) else return
+view PinHead(fitted: FittedPin, place: Point) {
   (is_leftward, is_hanging) = (place.x > 0.7, place.y < 0.25)
 
   <span
-    class="head {strain_of(error).name}"
+    class="head {fitted.strain().name}"
     aria-hidden="true"
     on.mount={names.measure(:head, element)}
   >
-    "{index + 1}"
+    "{fitted.number}"
   </span>
-  if game.top_layer.fit.flagged == index {
+  if fitted.is_flagged {
     // The key has it measured again when it moves on its pole, which needn't change its size.
     <span
       key={(is_leftward, is_hanging, names.glass)}
-      class="flag {strain_of(error).name}"
+      class="flag {fitted.strain().name}"
       class.leftward={is_leftward}
       class.hanging={is_hanging}
       aria-hidden="true"
       on.mount={names.measure(:flag, element)}
     >
-      <Icon name={icons.flag}/>{length_text(error)}
+      <Icon name={icons.flag}/>{length_text(fitted.error_mm)}
     </span>
   }
 }

@@ -1,7 +1,7 @@
 // The top sheet's pins, with the error of each.
 import icons { Icon }
-import ../rules/fit { strain_of }
 import ../rules/pins { Pin }
+import ../rules/stack { FittedPin }
 import ../state/game
 import ../words { length_text }
 
@@ -9,9 +9,10 @@ pub view PinList() {
   <section tabindex="-1" aria-label="Pins">
     <h3>"Pins into the {game.top.later().year} plan"</h3>
     <ol>
-      for i, pin in game.work.pins.all key pin.above { <PinRow index={i} pin={pin}/> }
+      // A row goes by its ring, so it keeps the keyboard if that's pinned to something else.
+      for fitted in game.pins key fitted.pin.above { <PinRow fitted={fitted}/> }
       for i, job in ["sets the place", "sets the turn and scale", "tests the other two"] key i {
-        if i >= game.work.pins.all.size {
+        if i >= game.pins.size {
           <li class="wanted"><span class="socket">"{i + 1}"</span>{job}</li>
         }
       }
@@ -19,24 +20,21 @@ pub view PinList() {
   </section>
 }
 
-view PinRow(index: Int, pin: Pin) {
-  error = game.top_layer.fit.errors_mm.get(index) else return
-  is_flagged = game.top_layer.fit.flagged == index
+view PinRow(fitted: FittedPin) {
+  FittedPin { pin, number, error_mm, is_flagged } = fitted
 
-  <li class="pin {strain_of(error).name}" class.flagged={is_flagged}>
-    <span class="head">"{index + 1}"</span>
+  <li class="pin {fitted.strain().name}" class.flagged={is_flagged}>
+    <span class="head">"{number}"</span>
     <div>
       <div class="ends">
         "{game.top_sheet.name_of(pin.above)} → {game.sheet_beneath.name_of(pin.below)}"
       </div>
       <small>
-        {strain_of(error).name}
+        {fitted.strain().name}
         if is_flagged { " · " <Icon name={icons.flag}/> " largest error" }
       </small>
     </div>
-    <span class="error">{length_text(error)}</span>
-    <button class="small" aria-label="Pull pin {index + 1}" on.click={game.pull(pin)}>
-      "Pull"
-    </button>
+    <span class="error">{length_text(error_mm)}</span>
+    <button class="small" aria-label="Pull pin {number}" on.click={game.pull(pin)}>"Pull"</button>
   </li>
 }
