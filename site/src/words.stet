@@ -7,6 +7,7 @@ import ./rules/handling { Freedom }
 import ./rules/plan { Era, Kind }
 import ./rules/pose { rounding_noise }
 import ./rules/sheet { Sheet }
+import ./rules/stack { Layer }
 
 // The lists' sizes have no common factor, so no pair comes round again until all have been used.
 const places = "Wren Alder Fox Harrow Quince Thorn Mill Rook Sallow Teasel Larch".words().list()
@@ -46,8 +47,9 @@ pub fn standing_of(fit: Fit) -> Standing {
   }
 }
 
-pub fn advice(fit: Fit, sheet: Sheet, agreement: Percent) -> Text {
-  degrees_out = fit.pose.after(sheet.survey).degrees.abs()
+pub fn advice(layer: Layer, sheet: Sheet, agreement: Percent) -> Text {
+  fit = layer.fit
+  degrees_out = layer.ground_to_beneath.degrees.abs()
   if fit.errors_mm.size < 2 and agreement >= 80 and degrees_out > 90.0 + rounding_noise {
     return "These walls match, but the sheet is the wrong way round."
   }

@@ -11,9 +11,9 @@ import ./rules/sheet { Puzzle }
 import ./rules/stack { lay }
 
 fn advice_for(puzzle: Puzzle, era: Era, pins: [Pin]) -> Text {
-  fit = lay(puzzle, work_with_pins(puzzle, era, pins))[Int(era)].fit
-  placing = fit.pose.after(puzzle.sheet(era).survey)
-  advice(fit, puzzle.sheet(era), percent_agreeing(surviving_lines(puzzle, era), placing))
+  layer = lay(puzzle, work_with_pins(puzzle, era, pins))[Int(era)]
+  percent = percent_agreeing(surviving_lines(puzzle, era), layer.ground_to_beneath)
+  advice(layer, puzzle.sheet(era), percent)
 }
 
 test "in every house, advice that names a true pin warns that it may be one" {
@@ -63,10 +63,10 @@ test "in every house, the advice warns of just the sheets that match the wrong w
       beneath = lay(puzzle, progress)[Int(era.later())].pose.after(puzzle.sheet(era.later()).survey)
       progress.on(era).resting =
         beneath.after(Pose { degrees }).after(puzzle.sheet(era).true_pose())
-      fit = lay(puzzle, progress)[Int(era)].fit
+      layer = lay(puzzle, progress)[Int(era)]
       is_turned_round = progress.on(era).pins.all.size < 2 and 90.0 < degrees.abs() < 270.0
       for percent in [0, 79, 80, 100] {
-        words = advice(fit, puzzle.sheet(era), percent)
+        words = advice(layer, puzzle.sheet(era), percent)
         expect (words == "These walls match, but the sheet is the wrong way round.")
           == (is_turned_round and percent >= 80)
       }

@@ -7,12 +7,11 @@ const widest_angle = 5.0 + rounding_noise
 
 pub type Percent = Int where 0 <= it <= 100
 
-// `placing` takes the top sheet's ground to the ground beneath. The `walls` are those that
-// survived, so both sheets have them.
-pub fn percent_agreeing(walls: [Segment], placing: Pose) -> Percent {
+// The `walls` are those that survived, so both sheets have them.
+pub fn percent_agreeing(walls: [Segment], ground_to_beneath: Pose) -> Percent {
   require not walls.is_empty()
 
-  placed = walls.map(wall => wall.moved(placing))
+  placed = walls.map(wall => wall.moved(ground_to_beneath))
   var above = 0.0, beneath = 0.0, whole = 0.0
   for i, wall in walls {
     above += wall.length() * share(spans_near(placed[i], walls))
@@ -25,9 +24,9 @@ pub fn percent_agreeing(walls: [Segment], placing: Pose) -> Percent {
 }
 
 // These are the top sheet's, on its own ground.
-pub fn agreeing_stretches(walls: [Segment], placing: Pose) -> List<Segment> {
+pub fn agreeing_stretches(walls: [Segment], ground_to_beneath: Pose) -> List<Segment> {
   walls.flat_map(wall => {
-    spans = spans_near(wall.moved(placing), walls)
+    spans = spans_near(wall.moved(ground_to_beneath), walls)
     spans.map(span => Segment { from: wall.at(span.start), to: wall.at(span.end) })
   })
 }

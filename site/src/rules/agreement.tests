@@ -46,9 +46,9 @@ test "in every house, a settled sheet reads 100%, and two or more pins with a fa
   for era in old_eras {
     (walls, sound) = (surviving_lines(puzzle, era), true_pins(puzzle, era))
     for pins in pin_sets(possible_pins(puzzle, era)).filter(pins => pins.size >= 2) {
-      fit = lay(puzzle, work_with_pins(puzzle, era, pins))[Int(era)].fit
-      percent = percent_agreeing(walls, fit.pose.after(puzzle.sheet(era).survey))
-      if fit.is_settled() { expect percent == 100 }
+      layer = lay(puzzle, work_with_pins(puzzle, era, pins))[Int(era)]
+      percent = percent_agreeing(walls, layer.ground_to_beneath)
+      if layer.fit.is_settled() { expect percent == 100 }
       if not pins.all(pin => sound.has(pin)) { expect percent < 100 }
     }
   }
@@ -102,7 +102,7 @@ test "in every house, the figure and the lit walls match a point-by-point measur
     for _ in 0..25 {
       // Some wall is laid roughly on some other, or on itself.
       (from, to) = (walls[rng.below(walls.size)], walls[rng.below(walls.size)])
-      placing = Pose {
+      to_beneath = Pose {
         degrees: bearing(to)
           - bearing(from)
           + [0.0, 0.0, 180.0][rng.below(3)]
@@ -111,12 +111,13 @@ test "in every house, the figure and the lit walls match a point-by-point measur
         scale: 0.8 + rng.float() * 0.4,
       }.putting(from.at(0.5), to.at(0.5) + point(rng.float(), rng.float()) * 80.0 - 40.0)
 
-      placed = walls.map(it => Segment { from: placing.apply(it.from), to: placing.apply(it.to) })
+      placed =
+        walls.map(it => Segment { from: to_beneath.apply(it.from), to: to_beneath.apply(it.to) })
       (above, beneath) = (sampled_percent(placed, walls), sampled_percent(walls, placed))
-      expect F64(percent_agreeing(walls, placing)).is_near(min(above, beneath), 0.75)
-      lit = agreeing_stretches(walls, placing)
+      expect F64(percent_agreeing(walls, to_beneath)).is_near(min(above, beneath), 0.75)
+      lit = agreeing_stretches(walls, to_beneath)
       expect (total_length(lit) / total_length(walls) * 100.0).is_near(above, 0.25)
-      expect lit.all(it => sampled_percent([it.moved(placing)], walls) > 99.9)
+      expect lit.all(it => sampled_percent([it.moved(to_beneath)], walls) > 99.9)
     }
   }
 }

@@ -14,6 +14,9 @@ pub data Sheet {
 // The pose that lays the sheet exactly over the ground that it shows.
 pub fn Sheet.true_pose(self) -> Pose { @survey.inverse() }
 
+// This takes the ground, as the sheet shows it, to the table. `pose` takes the paper there.
+pub fn Sheet.ground_to_table(self, pose: Pose) -> Pose { pose.after(@survey) }
+
 pub fn Sheet.corners(self) -> List<Point> {
   (x, y) = (@size.x / 2.0, @size.y / 2.0)
   [point(-x, -y), point(x, -y), point(x, y), point(-x, y)]

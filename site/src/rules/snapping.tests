@@ -3,21 +3,14 @@ import ../answers { add_pins, careless_work, possible_pins, surviving_lines, tru
 import ../builder/builder { build, house_count }
 import ./agreement { percent_agreeing }
 import ./plan { Era, old_eras }
-import ./pose { point, shortest_turn }
+import ./pose { Segment, point, shortest_turn }
 import ./progress { Progress, SheetWork }
 import ./sheet { Puzzle }
 import ./stack { lay }
 
 fn snap_of(puzzle: Puzzle, progress: Progress, era: Era) -> Pose? {
   layers = lay(puzzle, progress)
-  snapped_pose(
-    puzzle.sheet(era),
-    progress.on(era).pins,
-    layers[Int(era)],
-    puzzle.sheet(era.later()),
-    layers[Int(era.later())].pose,
-    surviving_lines(puzzle, era),
-  )
+  snapped_pose(Overlay(puzzle, era), layers[Int(era)], layers[Int(era.later())].pose)
 }
 
 // This takes the ground, as a sheet shows it, to the table.

@@ -17,8 +17,15 @@ pub data FittedPin { pin: Pin, number: Int, error_mm: Int, is_flagged: Bool }
 
 pub fn FittedPin.strain(self) -> Strain { strain_of(@error_mm) }
 
-// `pose` takes the paper to the table.
-pub data Layer { pose: Pose, fit: Fit, pins: List<FittedPin> }
+// How one sheet lies when it's at rest.
+pub data Layer {
+  pose: Pose,  // This takes the paper to the table.
+  // This takes the ground, as the sheet shows it, to the ground as the sheet beneath does. So it's
+  // how far the sheet is from its true place.
+  ground_to_beneath: Pose,
+  fit: Fit,
+  pins: List<FittedPin>,
+}
 
 // The errors are those of the sheet's own pins, oldest first, so the flag and the word "settled"
 // are about the pins that the player sees.
@@ -50,7 +57,9 @@ pub fn lay(puzzle: Puzzle, progress: Progress) -> List<Layer> {
   claim every i in 1..era_count { lists_pins(result[i], progress.sheets[i].pins) }
 
   taped = puzzle.sheet(:today).true_pose()
-  var layers: List<Layer> = [Layer { pose: taped, fit: Fit([], taped), pins: [] }]
+  var layers: List<Layer> = [
+    Layer { pose: taped, ground_to_beneath: Pose {}, fit: Fit([], taped), pins: [] },
+  ]
   for i in 1..puzzle.sheets.size {
     layers.push(
       lay_one(puzzle.sheets[i], progress.sheets[i], puzzle.sheets[i - 1], layers[i - 1].pose)
@@ -68,9 +77,9 @@ fn lay_one(sheet: Sheet, work: SheetWork, beneath: Sheet, beneath_pose: Pose) ->
   claim is_fit_of(result.fit, work.pins, sheet, beneath)
   claim lists_pins(result, work.pins)
 
-  ground_to_table = beneath_pose.after(beneath.survey)
+  beneath_to_table = beneath.ground_to_table(beneath_pose)
   links = work.pins.all.map(pin => link_of(pin, sheet, beneath))
-  fit = Fit(links, ground_to_table.inverse().after(within_reach(work.resting)))
+  fit = Fit(links, beneath_to_table.inverse().after(within_reach(work.resting)))
   pins = List.filled_by(links.size, i => FittedPin {
     pin: work.pins.all[i],
     number: i + 1,
@@ -78,7 +87,12 @@ fn lay_one(sheet: Sheet, work: SheetWork, beneath: Sheet, beneath_pose: Pose) ->
     is_flagged: fit.flagged == i,
   })
 
-  Layer { pose: ground_to_table.after(fit.pose), fit, pins }
+  Layer {
+    pose: beneath_to_table.after(fit.pose),
+    ground_to_beneath: fit.pose.after(sheet.survey),
+    fit,
+    pins,
+  }
 }
 
 fn link_of(pin: Pin, sheet: Sheet, beneath: Sheet) -> Link {
@@ -100,12 +114,12 @@ fn within_reach(pose: Pose) -> Pose {
 pub fn lit_cells(sheets: [Sheet], poses: [Pose]) -> List<Cell> {
   var lit: List<Cell> = List.filled_by(cell_count, cell => cell)
   for i, sheet in sheets {
-    placing = poses[i].after(sheet.survey)
-    walls = sheet.plan.walls.map(wall => (box(wall, Pose {}), box(wall, placing)))
+    to_table = sheet.ground_to_table(poses[i])
+    walls = sheet.plan.walls.map(wall => (box(wall, Pose {}), box(wall, to_table)))
 
     // Two rectangles meet just if their boxes do, as seen square on from each of them.
     lit.retain(cell => {
-      (on_plan, on_table) = (box(square(cell), placing.inverse()), box(square(cell), Pose {}))
+      (on_plan, on_table) = (box(square(cell), to_table.inverse()), box(square(cell), Pose {}))
       not walls.any(((drawn, placed)) => drawn.touches(on_plan) and placed.touches(on_table))
     })
   }

@@ -4,6 +4,7 @@ import ../builder/builder
 import ../rules/agreement { agreeing_stretches, percent_agreeing }
 import ../rules/ground { Cell }
 import ../rules/handling { freedom_with }
+import ../rules/overlay { Overlay }
 import ../rules/pins { Pin }
 import ../rules/plan { Era, FeatureId, old_eras }
 import ../rules/pose { Pose }
@@ -43,20 +44,19 @@ pub live lit = stack.lit_cells(@puzzle.sheets[..@poses.size], @poses)
 
 pub live sheet_beneath = @puzzle.sheet(@top.later())
 
-// These are on the ground, so they're the same for the top sheet and the one beneath.
-pub live survivors = surviving_walls(@top_sheet.plan, @sheet_beneath.plan).map(it => it.diagonal())
+live overlay = Overlay(@puzzle, @top)
+pub live survivors = @overlay.survivors
 
 // Like the errors, this is for the sheet at rest, so that a glide can't misjudge its pins.
-pub live agreement = percent_agreeing(@survivors, @top_layer.fit.pose.after(@top_sheet.survey))
+pub live agreement = percent_agreeing(@survivors, @top_layer.ground_to_beneath)
 
 live pose_beneath = @layers[Int(@top.later())].pose
-live table_to_ground = @pose_beneath.after(@sheet_beneath.survey).inverse()
+live table_to_beneath = @sheet_beneath.ground_to_table(@pose_beneath).inverse()
 
 pub live lit_walls =
-  agreeing_stretches(@survivors, @table_to_ground.after(@drawn_pose).after(@top_sheet.survey))
+  agreeing_stretches(@survivors, @table_to_beneath.after(@top_sheet.ground_to_table(@drawn_pose)))
 
-live snapped =
-  snapped_pose(@top_sheet, @work.pins, @top_layer, @sheet_beneath, @pose_beneath, @survivors)
+live snapped = snapped_pose(@overlay, @top_layer, @pose_beneath)
 
 pub live is_close = @snapped is not none
 

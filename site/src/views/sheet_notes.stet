@@ -65,7 +65,7 @@ view Advice() {
       } else if game.is_close {
         {close_advice(game.agreement)}
       } else {
-        {advice(game.top_layer.fit, game.top_sheet, game.agreement)}
+        {advice(game.top_layer, game.top_sheet, game.agreement)}
       }
     </p>
     if game.picked is not none {
