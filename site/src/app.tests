@@ -1,7 +1,6 @@
-import test_tabs { css, open_tab, wait }
+import test_tabs { css, open_tab }
 import ./art/symbols { symbol }
-import ./playing { advises, holds, pin_namesakes, pin_pairs, reads }
-import ./rules/plan { Era }
+import ./playing { holds, pin_namesakes }
 
 with test_tabs
 
@@ -12,103 +11,6 @@ test "going back in time stacks more sheets on today's" {
   expect tab.count(css(".sheet")) == 5
   expect tab.texts(css(".top .title")) == ["A Platt of the Howse, 1611"]
   expect tab.texts(css(".beneath .title")) == ["An Exact Draught, 1724"]
-}
-
-test "the tab and the advice follow the pins" {
-  set_time_limit(120s)
-  tab = open_tab("/")
-  expect tab.has_text(css(".advice"), "of 1908 that you can also see on the 2027 plan")
-  steps = [
-    ("Stair", "One pin", "One pin is a hinge."),
-    ("Pillar", "Two pins", "Pin a third"),
-    ("Sundial", "Pins disagree", "Pin 2 is the furthest out. But a false pin"),
-    ("Well", "Pins disagree", "Pin 4 is the furthest out. But a false pin"),
-    ("Dovecote", "Pins disagree", "Pin 3 is the furthest out. It's probably false"),
-  ]
-
-  for (name, standing, words) in steps {
-    pin_namesakes(tab, [name])
-    expect tab.texts(css("#tab-1908 small")) == [standing] and tab.has_text(css(".advice"), words)
-  }
-
-  tab.click("Pull pin 3")
-  expect tab.texts(css(".stage small"))[..2] == ["Settled", "Loose"]
-}
-
-test "among five pins that disagree, the advice warns that the flagged one may be true" {
-  set_time_limit(120s)
-  tab = open_tab("/?house=3")
-  tab.click(css("#tab-1724"))
-  pin_pairs(tab, :georgian, [
-    ("Chimney", "Chimney"),
-    ("Trapdoor", "Trapdoor"),
-    ("Well", "Well a"),
-    ("Oak", "Oak"),
-    ("Pond b", "Pond"),
-  ])
-
-  expect tab.texts(css(".error")) == ["51 cm", "100 cm", "137 cm", "121 cm", "236 cm"]
-  expect tab.texts(css(".flagged .head")) == ["5"]
-  expect tab.texts(css(".advice")) == [
-    "Pin 5 is the furthest out. It's probably false, but several false pins can put the flag on a "
-      + "true one. Pull it, and see whether the others relax.",
-  ]
-}
-
-test "among three pins that disagree, the advice is to add another or try each" {
-  set_time_limit(120s)
-  tab = open_tab("/?house=1")
-  pin_namesakes(tab, ["Stair", "Sundial", "Well"])
-  expect tab.texts(css(".error")) == ["87 cm", "145 cm", "182 cm"]
-  expect tab.texts(css(".advice")) == [
-    "Pin 3 is the furthest out. But a false pin drags true ones with it, so add another, or try "
-      + "pulling each in turn.",
-  ]
-}
-
-test "the walls show up a false second pin and bear out a true one, but only a third settles" {
-  set_time_limit(120s)
-  tab = open_tab("/?house=1")
-  pin_namesakes(tab, ["Stair", "Sundial"])
-  expect reads(tab, 0)
-  expect advises(tab, "The walls disagree, so at least one of these pins is false.")
-  tab.click("Pull pin 2")
-  wait(1s)
-  pin_namesakes(tab, ["Well"])
-  expect reads(tab, 100) and advises(tab, "The walls agree with these two pins. Pin a third.")
-  expect tab.texts(css("#tab-1908 small")) == ["Two pins"]
-  pin_namesakes(tab, ["Pillar"])
-  expect reads(tab, 100) and tab.texts(css("#tab-1908 small")) == ["Settled"]
-  tab.click(css("#tab-shaft"))
-  expect tab.count(css(".hatched, .agreeing, .agreement")) == 0
-}
-
-test "two true pins and two false ones can both leave the walls partly agreeing" {
-  set_time_limit(120s)
-  (house, era, pairs, percent) = each(
-    (38, Era.regency, [("Yew", "Yew"), ("Pond a", "Pond")], 71),
-    (47, Era.jacobean, [("Oven a", "Oven c"), ("Oven b", "Oven b")], 70),
-  )
-
-  tab = open_tab("/?house={house}")
-  tab.click(css("#tab-{era.year}"))
-  pin_pairs(tab, era, pairs)
-  expect reads(tab, percent)
-  expect advises(tab, "The walls only partly agree. Pin a third to test these two.")
-}
-
-test "walls that mostly agree don't excuse three pins that disagree" {
-  set_time_limit(120s)
-  tab = open_tab("/?house=8")
-  tab.click(css("#tab-1724"))
-  pin_pairs(tab, :georgian, [("Pillar", "Pillar"), ("Oven b", "Oven a"), ("Pond", "Pond")])
-  expect reads(tab, 91) and tab.texts(css("#tab-1724 small")) == ["Pins disagree"]
-  expect tab.texts(css(".error")) == ["261 cm", "96 cm", "166 cm"]
-  expect tab.texts(css(".flagged .head")) == ["1"]
-  expect tab.texts(css(".advice")) == [
-    "Pin 1 is the furthest out. But a false pin drags true ones with it, so add another, or try "
-      + "pulling each in turn.",
-  ]
 }
 
 test "the archive names just this sheet's false friends" {

@@ -1,6 +1,6 @@
 // Steps that page tests share.
 import json
-import test_tabs { BoundingBox, BrowserTab, css, wait }
+import test_tabs { BoundingBox, BrowserTab, css, open_tab, wait }
 import ./answers { true_pins }
 import ./builder/builder { HouseNumber, build }
 import ./rules/plan { Era, old_eras }
@@ -8,6 +8,9 @@ import ./rules/pose { Point, point }
 import ./rules/progress { Progress }
 
 pub const light_table = css("#table")
+pub const snap_button = "Snap to the walls"
+
+pub const lined_up_advice = "The walls agree. Pin the features that lie on top of each other."
 
 pub fn placing(tab: BrowserTab) -> Text? { tab.attribute(css(".sheet.top"), "transform") }
 
@@ -134,8 +137,16 @@ pub fn bring_near(tab: BrowserTab) {
 pub fn line_up(tab: BrowserTab) {
   bring_near(tab)
   press_keys(tab, "down")
-  tab.click("Snap to the walls")
+  tab.click(snap_button)
   wait(1s)
+}
+
+// This leaves that plan close to its place, on one true pin.
+pub fn open_close_on_a_pin() -> BrowserTab {
+  tab = open_tab("/?house=1")
+  pin_namesakes(tab, ["Well"])
+  set_dials(tab, -8, 130)
+  tab
 }
 
 pub fn advises(tab: BrowserTab, words: Str) -> Bool { tab.texts(css(".advice p")) == [words] }

@@ -1,7 +1,7 @@
 import test_tabs { BrowserTab, css, open_tab, wait }
 import ./playing {
-  advises, bring_near, holds, light_table, line_up, open_house, pin_namesakes, pin_pairs, placing,
-  press_keys, reads, set_dials, wipe_sheet,
+  advises, holds, light_table, line_up, open_house, pin_namesakes, pin_pairs, placing, press_keys,
+  reads, set_dials, wipe_sheet,
 }
 
 with test_tabs

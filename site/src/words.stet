@@ -1,13 +1,12 @@
 // What the page says about the state of play.
 import ./builder/builder { HouseNumber }
-import ./rules/agreement { Percent }
-import ./rules/fit { Fit, strain_of }
+import ./rules/advice { Advice }
+import ./rules/fit { Standing, strain_of }
 import ./rules/ground { Cell, cell_name }
 import ./rules/handling { Freedom }
+import ./rules/overlay { Overlay }
 import ./rules/plan { Era, Kind }
-import ./rules/pose { rounding_noise }
 import ./rules/sheet { Sheet }
-import ./rules/stack { Layer }
 
 // The lists' sizes have no common factor, so no pair comes round again until all have been used.
 const places = "Wren Alder Fox Harrow Quince Thorn Mill Rook Sallow Teasel Larch".words().list()
@@ -24,71 +23,36 @@ pub fn length_text(millimeters: Int) -> Text {
   "{millimeters / 10}.{millimeters % 10} cm"
 }
 
-pub table Standing | label: Str {
-  loose            | "Loose"
-  hinged           | "One pin"
-  untested         | "Two pins"
-  strained         | "Pins disagree"
-  settled          | "Settled"
+pub table standing_text(standing: Standing) -> Str {
+  :loose    => "Loose"
+  :hinged   => "One pin"
+  :untested => "Two pins"
+  :strained => "Pins disagree"
+  :settled  => "Settled"
 }
 
-pub fn standing_of(fit: Fit) -> Standing {
-  claim (result == :settled) == fit.is_settled()
-
-  // A pin that's more than 15 cm out is never passed over, however few pins there are.
-  claim (result == :strained) == any error in fit.errors_mm { error > 150 }
-
-  if fit.is_settled() { return :settled }
-  if fit.errors_mm.any(error => strain_of(error) != :snug) { return :strained }
-  match fit.errors_mm.size {
-    0 => :loose
-    1 => :hinged
-    else => :untested
-  }
-}
-
-pub fn advice(layer: Layer, sheet: Sheet, agreement: Percent) -> Text {
-  fit = layer.fit
-  degrees_out = layer.ground_to_beneath.degrees.abs()
-  if fit.errors_mm.size < 2 and agreement >= 80 and degrees_out > 90.0 + rounding_noise {
-    return "These walls match, but the sheet is the wrong way round."
-  }
-
-  worst = fit.flagged else return first_step(sheet.era)
-  match standing_of(fit) {
-    :loose | :hinged =>
+pub fn advice_text(advice: Advice, overlay: Overlay) -> Text {
+  (year, year_beneath) = (overlay.top.era.year, overlay.beneath.era.year)
+  match advice {
+    :finish_pin(kind) => "Now choose the same {kind.name} on the {year_beneath} plan."
+    :no_such_feature(kind) => "The {year_beneath} plan shows no {kind.name}, so try something else."
+    :lined_up => "The walls agree. Pin the features that lie on top of each other."
+    :close => "The walls are close."
+    :wrong_way_round => "These walls match, but the sheet is the wrong way round."
+    :make_first_pin =>
+      "Choose a ringed feature of {year} that you can also see on the {year_beneath} plan."
+    :make_second_pin =>
       "One pin is a hinge. Pin a second, and the sheet will turn and scale to fit."
-    :untested => two_pin_advice(agreement)
-    :settled => "The pins agree, and the walls that survived now lie on top of each other."
-    :strained => "Pin {worst + 1} is the furthest out. " + remedy(fit.errors_mm.size)
-  }
-}
-
-pub table close_advice(agreement: Percent) -> Str {
-  100  => "The walls agree. Pin the features that lie on top of each other."
-  else => "The walls are close."
-}
-
-fn first_step(era: Era) -> Text {
-  "Choose a ringed feature of {era.year} that you can also see on the {era.later().year} plan."
-}
-
-table two_pin_advice(agreement: Percent) -> Str {
-  80..    => "The walls agree with these two pins. Pin a third."
-  50..=79 => "The walls only partly agree. Pin a third to test these two."
-  else    => "The walls disagree, so at least one of these pins is false."
-}
-
-table remedy(pin_count: Int) -> Str {
-  ..=4 => "But a false pin drags true ones with it, so add another, or try pulling each in turn."
-  else => "It's probably false, but several false pins can put the flag on a true one. Pull it, and see whether the others relax."
-}
-
-pub fn second_half_advice(kind: Kind, beneath: Sheet) -> Text {
-  if beneath.plan.features.any(feature => feature.kind == kind) {
-    "Now choose the same {kind.name} on the {beneath.era.year} plan."
-  } else {
-    "The {beneath.era.year} plan shows no {kind.name}, so try something else."
+    :walls_agree => "The walls agree with these two pins. Pin a third."
+    :walls_partly_agree => "The walls only partly agree. Pin a third to test these two."
+    :walls_disagree => "The walls disagree, so at least one of these pins is false."
+    :try_each_pin(worst) =>
+      "Pin {worst} is the furthest out. But a false pin drags true ones with it, so add another, "
+        + "or try pulling each in turn."
+    :pull_flagged_pin(worst) =>
+      "Pin {worst} is the furthest out. It's probably false, but several false pins can put the "
+        + "flag on a true one. Pull it, and see whether the others relax."
+    :go_on => "The pins agree, and the walls that survived now lie on top of each other."
   }
 }
 

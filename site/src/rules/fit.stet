@@ -109,3 +109,20 @@ pub fn Fit.is_settled(self) -> Bool {
 
   @errors_mm.size >= 3 and @errors_mm.all(error => strain_of(error) == :snug)
 }
+
+pub type Standing = loose | hinged | untested | strained | settled
+
+pub fn standing_of(fit: Fit) -> Standing {
+  claim (result == :settled) == fit.is_settled()
+
+  // A pin that's more than 15 cm out is never passed over, however few pins there are.
+  claim (result == :strained) == any error in fit.errors_mm { error > 150 }
+
+  if fit.is_settled() { return :settled }
+  if fit.errors_mm.any(error => strain_of(error) != :snug) { return :strained }
+  match fit.errors_mm.size {
+    0 => :loose
+    1 => :hinged
+    else => :untested
+  }
+}

@@ -1,9 +1,7 @@
 // Decides whether a sheet is close enough to snap to the walls beneath, and where that puts it.
 import ./fit { largest_scale, smallest_scale }
 import ./overlay { Overlay }
-import ./pins { Pins }
-import ./pose { Pose, Segment, rounding_noise }
-import ./sheet { Sheet }
+import ./pose { Pose, rounding_noise }
 import ./stack { Layer, table_top }
 
 // This is in centimeters, on the plan beneath.

@@ -1,5 +1,5 @@
 // The view slides and zooms when it has to, so that whatever can be chosen stays within reach.
-import ../rules/frame { Frame, Ring, whole_table }
+import ../rules/frame { Frame, Ring }
 import ../rules/pins { Pin }
 import ../rules/pose { Point }
 import ../rules/stack { table_top }

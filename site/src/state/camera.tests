@@ -1,6 +1,6 @@
 import random
 import test_tabs { BrowserTab, css, open_tab, wait }
-import ../answers { careless_work, true_pins }
+import ../answers { careless_work }
 import ../builder/builder { build }
 import ../playing {
   drag, holds, middle, pin_namesakes, pin_pairs, pin_truly, placing, store_work, wipe_sheet,

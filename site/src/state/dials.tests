@@ -1,9 +1,7 @@
 import random { Rng }
 import test_tabs { BrowserTab, css, open_blank_tab, wait }
 import ../builder/builder { build }
-import ../playing {
-  bring_near, line_up, middle, pin_namesakes, placing, press_keys, reads, store_work,
-}
+import ../playing { line_up, middle, pin_namesakes, placing, press_keys, reads, store_work }
 import ../rules/pose { Point, point }
 import ../rules/progress { Progress }
 

@@ -1,4 +1,4 @@
-import test_tabs { css, open_tab, wait }
+import test_tabs { css, open_tab }
 import ../playing { align_all, light_table, perform, placing, press_keys }
 
 with test_tabs

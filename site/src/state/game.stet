@@ -11,7 +11,6 @@ import ../rules/pose { Pose }
 import ../rules/progress { Move, Step, as_dealt }
 import ../rules/snapping { snapped_pose }
 import ../rules/stack
-import ../rules/survival { surviving_walls }
 import ../words { mismatch }
 import ./glide
 import ./saves
@@ -44,7 +43,7 @@ pub live lit = stack.lit_cells(@puzzle.sheets[..@poses.size], @poses)
 
 pub live sheet_beneath = @puzzle.sheet(@top.later())
 
-live overlay = Overlay(@puzzle, @top)
+pub live overlay = Overlay(@puzzle, @top)
 pub live survivors = @overlay.survivors
 
 // Like the errors, this is for the sheet at rest, so that a glide can't misjudge its pins.

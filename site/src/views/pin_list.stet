@@ -1,6 +1,5 @@
 // The top sheet's pins, with the error of each.
 import icons { Icon }
-import ../rules/pins { Pin }
 import ../rules/stack { FittedPin }
 import ../state/game
 import ../words { length_text }

@@ -6,7 +6,8 @@ import ../rules/pose { shortest_turn }
 import ../state/dials
 import ../state/game
 import ../state/saves
-import ../words { advice, archive_notes, close_advice, handling_tip, second_half_advice }
+import ../words { archive_notes, handling_tip }
+import ./advice { SheetAdvice }
 import ./help { Brief }
 import ./pin_list { PinList }
 
@@ -19,7 +20,7 @@ pub view SheetNotes() {
     <h2>{surveyor.title}</h2>
     <p>"{surveyor.signature}, {game.top.year}"</p>
   </hgroup>
-  <Advice/>
+  <SheetAdvice/>
   if is_archive_open { <Archive/> }
   <PinList/>
   <Dials/>
@@ -55,43 +56,6 @@ fn ask_to_start_again() {
 
   // Another house or sheet may have come up while the question was.
   if agreed and (saves.number, game.stage) == asked_about { game.start_sheet_again() }
-}
-
-view Advice() {
-  <div class="advice">
-    <p role="status">
-      if game.picked is some(id) {
-        {second_half_advice(game.top_sheet.plan.features[id].kind, game.sheet_beneath)}
-      } else if game.is_close {
-        {close_advice(game.agreement)}
-      } else {
-        {advice(game.top_layer, game.top_sheet, game.agreement)}
-      }
-    </p>
-    if game.picked is not none {
-      <button on.click={game.pick(none)}>"Cancel"</button>
-    } else if game.is_close and game.agreement < 100 {
-      <button class="primary" on.click={snap()}>"Snap to the walls"</button>
-    } else if game.top_layer.fit.is_settled() {
-      <button class="primary" on.click={go_on()}>
-        match game.next_stage {
-          :pinning(era) => "Take up the {era.year} plan"
-          :drilling => "Place the shaft"
-        }
-      </button>
-    }
-  </div>
-}
-
-// The button goes, so the keyboard is taken to the table.
-fn snap() {
-  game.snap()
-  Window.focus("table")
-}
-
-fn go_on() {
-  game.go_to(game.next_stage)
-  Window.focus("table")
 }
 
 view Archive() {

@@ -1,17 +1,14 @@
 import test_tabs { BrowserTab, css, open_tab, wait }
 import ../builder/builder { build }
 import ../playing {
-  advises, align_all, bring_near, glowing, light_table, pin_namesakes, placing, press_keys, reads,
-  saved_text, set_dials, store_work, wipe_sheet,
+  advises, bring_near, light_table, lined_up_advice, open_close_on_a_pin, pin_namesakes, placing,
+  press_keys, reads, saved_text, set_dials, snap_button, store_work, wipe_sheet,
 }
 import ../rules/pins { Pin }
-import ../rules/pose { Pose, point }
+import ../rules/pose { Pose }
 import ../rules/progress { Progress }
 
 with test_tabs
-
-const snap_button = "Snap to the walls"
-const agreed = "The walls agree. Pin the features that lie on top of each other."
 
 test "the arrows bring a sheet close, the button snaps it, and it can be moved away again" {
   set_time_limit(300s)
@@ -27,7 +24,7 @@ test "the arrows bring a sheet close, the button snaps it, and it can be moved a
   expect tab.is_focused(light_table)
   wait(1s)
   for _ in 0..2 {
-    expect reads(tab, 100) and advises(tab, agreed) and not tab.is_visible(snap_button)
+    expect reads(tab, 100) and advises(tab, lined_up_advice) and not tab.is_visible(snap_button)
     expect placing(tab) == "translate(989.3 854.4) rotate(-10.00) scale(1.3158)"
     expect tab.is_visible("Light gets through 15 cells")
     expect tab.texts(css("#tab-1908 small")) == ["Loose"]
@@ -43,13 +40,6 @@ test "the arrows bring a sheet close, the button snaps it, and it can be moved a
   expect placing(tab) == "translate(989.3 704.4) rotate(-10.00) scale(1.3158)"
 }
 
-fn open_close_on_a_pin() -> BrowserTab {
-  tab = open_tab("/?house=1")
-  pin_namesakes(tab, ["Well"])
-  set_dials(tab, -8, 130)
-  tab
-}
-
 test "a sheet snaps about a true pin, and not about a false one" {
   set_time_limit(120s)
   tab = open_close_on_a_pin()
@@ -57,7 +47,9 @@ test "a sheet snaps about a true pin, and not about a false one" {
   tab.click(snap_button)
   wait(1s)
   expect tab.texts(css("#tab-1908 small, .error, .reading")) == ["One pin", "0 cm", "-10°", "132%"]
-  expect reads(tab, 100) and advises(tab, agreed) and tab.texts(css(".ends")) == ["Well → Well"]
+  expect reads(tab, 100)
+    and advises(tab, lined_up_advice)
+    and tab.texts(css(".ends")) == ["Well → Well"]
 
   wipe_sheet(tab)
   wait(1s)
@@ -65,16 +57,6 @@ test "a sheet snaps about a true pin, and not about a false one" {
   set_dials(tab, -10, 132)
   expect reads(tab, 38) and not tab.is_visible(snap_button)
   expect advises(tab, "One pin is a hinge. Pin a second, and the sheet will turn and scale to fit.")
-}
-
-test "a chosen ring's advice comes before the walls'" {
-  set_time_limit(120s)
-  tab = open_close_on_a_pin()
-  tab.click("Stair, 1908")
-  expect advises(tab, "Now choose the same stair on the 2027 plan.")
-  expect tab.texts(css(".advice button")) == ["Cancel"]
-  tab.click("Cancel")
-  expect tab.texts(css(".advice button")) == [snap_button]
 }
 
 test "a snap goes by what another tab has saved, even if this one hadn't heard" {
@@ -90,14 +72,6 @@ test "a snap goes by what another tab has saved, even if this one hadn't heard" 
   expect tab.texts(css(".ends")) == ["Sundial → Sundial"]
 }
 
-test "the keyboard keeps its place when another tab's move takes the button away" {
-  set_time_limit(120s)
-  tab = open_close_on_a_pin()
-  tab.focus(snap_button)
-  tab.store(:local, "houses", "[]")
-  expect not tab.is_visible(snap_button) and tab.count(css(".desk:focus-within")) == 1
-}
-
 test "a sheet still snaps when the browser can't save" {
   set_time_limit(120s)
   tab = open_tab("/?house=1")
@@ -106,35 +80,6 @@ test "a sheet still snaps when the browser can't save" {
   set_dials(tab, -8, 130)
   tab.click(snap_button)
   expect reads(tab, 100) and tab.texts(css(".ends")) == ["Well → Well"]
-}
-
-const wrong_way = "These walls match, but the sheet is the wrong way round."
-
-test "a sheet whose walls match when it's upside down is said to be the wrong way round" {
-  set_time_limit(300s)
-  tab = open_tab("/?house=26")
-  align_all(tab, 26, eras: [:edwardian, :regency, :georgian])
-  set_dials(tab, 19, 167)
-  press_keys(tab, "left ".repeat(23))
-  expect reads(tab, 100) and advises(tab, wrong_way) and not tab.is_visible(snap_button)
-  expect tab.is_enabled("Hint from the archive")
-  tab.click(css("#ring-0"))
-  expect tab.texts(css(".advice button")) == ["Cancel"] and not advises(tab, wrong_way)
-  tab.click(css("#tab-shaft"))
-  expect glowing(tab) == ["Glowing: F2, A3, C4"]
-  tab.click(css("#tab-1611"))
-  tab.type("Turn", "-161")
-  press_keys(tab, "left ".repeat(6) + "up ".repeat(8))
-  expect reads(tab, 100) and advises(tab, agreed) and tab.is_visible("Light gets through 1 cell")
-}
-
-test "a sheet that's upside down gets the usual advice if its walls don't match" {
-  set_time_limit(120s)
-  tab = open_tab("/?house=1")
-  set_dials(tab, 170, 132)
-  press_keys(tab, "left ".repeat(23) + "down down down")
-  expect reads(tab, 0)
-  expect advises(tab, "Choose a ringed feature of 1908 that you can also see on the 2027 plan.")
 }
 
 fn expect_notebook_as_it_began(tab: BrowserTab) {

@@ -1,9 +1,10 @@
 // The row of tabs that leads back through the centuries.
 import widgets/tabs
 import ../art/paths { rectangles, transform }
+import ../rules/fit { standing_of }
 import ../rules/plan { Era }
 import ../state/game
-import ../words { standing_of }
+import ../words { standing_text }
 
 pub view Stages() {
   <tabs.Tabs
@@ -43,6 +44,6 @@ view SheetTab(era: Era) {
       <path d={rectangles(sheet.plan.walls)} transform={transform(sheet.survey)}/>
     </svg>
     <b>"{era.year}"</b>
-    <small class="is-{standing.name}">{standing.label}</small>
+    <small class="is-{standing.name}">{standing_text(standing)}</small>
   </span>
 }
