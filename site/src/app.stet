@@ -2,6 +2,7 @@ import widgets/dialog
 import widgets/tabs
 import widgets/toasts
 import ./state/game
+import ./state/picking
 import ./state/saves
 import ./views/cutaway { Cutaway }
 import ./views/help { Help }
@@ -20,7 +21,7 @@ claim before saves.save_move(_, _, move) {
 claim before saves.erase(_) { dialog.confirm returned true }
 
 view Page() {
-  <div class="studio dark" on.keydown.escape={game.pick(none)}>
+  <div class="studio dark" on.keydown.escape={picking.pick(none)}>
     <header>
       <h1>"One House, " <em>"Five Centuries"</em></h1>
       <Stages/>

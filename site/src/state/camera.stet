@@ -5,12 +5,13 @@ import ../rules/pose { Point }
 import ../rules/stack { table_top }
 import ./game
 import ./hand
+import ./picking
 import ./thread
 
 live above = game.top_sheet.marks.map(mark => Ring.at(game.top_layer.pose.apply(mark)))
 live below = game.marks_below.map(Ring.at)
 
-live wanted = if game.picked is none {
+live wanted = if picking.picked is none {
   Frame.around(@above, @below)
 } else {
   Frame.around(@below, @above)

@@ -3,6 +3,7 @@
 import browser
 import ../rules/pose { Point, Pose, point }
 import ./game
+import ./moves
 import ./saves
 
 // A pointer that goes further than this many pixels isn't tapping. By then the browser has decided
@@ -90,7 +91,7 @@ pub fn set(setting: Setting) {
   }
 
   pose = game.top_layer.pose
-  game.move_to(match setting {
+  moves.move_to(match setting {
     :turn(degrees) => Pose { ..pose, degrees: F64(degrees) }
     :scale(percent) => Pose { ..pose, scale: F64(percent) / 100.0 }
   })

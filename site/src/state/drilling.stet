@@ -22,6 +22,6 @@ pub fn step(across: Int, down: Int) {
 
 pub fn drill() {
   cell = @chosen else return
-  game.drill(cell)
+  saves.save_hole(game.puzzle.house, cell)
   if game.is_solved { Window.focus("next-house") }
 }

@@ -1,18 +1,13 @@
-// What's on the table, and the moves that a player can make.
-import widgets/toasts
+// What's on the table.
 import ../builder/builder
 import ../rules/agreement { agreeing_stretches, percent_agreeing }
-import ../rules/ground { Cell }
 import ../rules/handling { freedom_with }
 import ../rules/overlay { Overlay }
-import ../rules/pins { Pin }
-import ../rules/plan { Era, FeatureId, old_eras }
-import ../rules/pose { Pose }
-import ../rules/progress { Move, Step, as_dealt }
+import ../rules/plan { Era, old_eras }
 import ../rules/snapping { snapped_pose }
 import ../rules/stack
-import ../words { mismatch }
 import ./glide
+import ./picking
 import ./saves
 
 pub live puzzle = builder.build(saves.number)
@@ -55,7 +50,7 @@ live table_to_beneath = @sheet_beneath.ground_to_table(@pose_beneath).inverse()
 pub live lit_walls =
   agreeing_stretches(@survivors, @table_to_beneath.after(@top_sheet.ground_to_table(@drawn_pose)))
 
-live snapped = snapped_pose(@overlay, @top_layer, @pose_beneath)
+pub live snapped = snapped_pose(@overlay, @top_layer, @pose_beneath)
 
 pub live is_close = @snapped is not none
 
@@ -68,27 +63,9 @@ tested claim every pin in @work.pins.all {
 pub live marks_above = @top_sheet.marks.map(mark => @drawn_pose.apply(mark))
 pub live marks_below = @sheet_beneath.marks.map(mark => @pose_beneath.apply(mark))
 
-// This is the top sheet's half of a pin that's waiting for its other half.
-pub var picked: FeatureId? = none
-
-// These are each sheet's steps, oldest first. They're never saved.
-var steps = Map<Era, List<Step>>()
-
-// A step is checked against the work as it's saved, which may have pins that aren't shown.
-pub live can_undo = saves.progress_at(saves.number) is some(saved)
-  and @steps.get(@top)?.last() is some(step)
-  and step.can_be_undone(saved.on(@top))
-
-// Playing the house again erases its work, whether that's done in this tab or another.
-task forget_erased_steps {
-  run while saves.progress_at(saves.number) is none
-
-  @steps.clear()
-}
-
 pub fn go_to(next: Stage) {
   glide.finish()
-  @picked = none
+  picking.pick(none)
   @stage = next
 }
 
@@ -98,72 +75,9 @@ pub live next_stage = if @unsettled.first() is some(era) {
   Stage.drilling
 }
 
-// A house opens where its work was left, with nothing to take back.
+// A house opens where its work was left.
 task resume {
   restart on saves.number
 
-  @steps.clear()
   go_to(if @is_solved { :drilling } else { @next_stage })
-}
-
-pub fn start_house_again() {
-  saves.erase(saves.number)
-  go_to(stages[0])
-}
-
-pub fn drill(cell: Cell) { saves.save_hole(@puzzle.house, cell) }
-
-pub fn move_to(pose: Pose) {
-  if @freedom == :fixed { return }
-  glide.finish()
-  make(:place(pose))
-}
-
-// This is saved as a move by hand, which changes no pin, as `Progress.make` claims.
-pub fn snap() {
-  // Another tab may have pinned this sheet, or moved the one beneath.
-  saves.catch_up()
-  pose = @snapped else return
-  glide.set_off(@drawn_pose)
-  make(:place(pose))
-}
-
-pub fn pick(feature: FeatureId?) { @picked = feature }
-
-pub fn pin_to(below: FeatureId) {
-  above = @picked else return
-  (kind, other) = (@top_sheet.plan.features[above].kind, @sheet_beneath.plan.features[below].kind)
-  pin = Pin { above, below }
-  if not pin.joins_alike(@puzzle.house, @top) {
-    toasts.show(mismatch(kind, other), kind: :warning)
-    return
-  }
-
-  refit(:pin(pin, @top_layer.pose))
-}
-
-pub fn pull(pin: Pin) { refit(:pull(pin, @top_layer.pose)) }
-pub fn read_archive() { make(:read_archive) }
-pub fn start_sheet_again() { refit(:start_again) }
-
-// This starts a sheet again if it has no pins, and can't take any that another tab has just added.
-pub fn put_sheet_back() { refit(:place(as_dealt)) }
-
-pub fn undo() {
-  // Another tab may have changed this sheet's pins.
-  saves.catch_up()
-  if not @can_undo { return }
-  step = @steps[@top].pop() else panic("there's a step to take back")
-  refit(:undo(step))
-}
-
-fn refit(move: Move) {
-  glide.set_off(@drawn_pose)
-  @picked = none
-  make(move)
-}
-
-fn make(move: Move) {
-  step = saves.save_move(@puzzle.house, @top, move) else return
-  @steps.get_or_insert(@top, []).push(step)
 }

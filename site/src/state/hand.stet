@@ -7,6 +7,8 @@ import ../rules/pose { Point, Pose, point }
 import ../rules/stack { table_top }
 import ./drilling
 import ./game
+import ./moves
+import ./picking
 import ./saves
 
 // A press this many pixels from a corner takes hold of the corner.
@@ -48,9 +50,9 @@ pub fn move(event: PointerEvent) {
   pose = game.top_layer.pose
   if motion.pointer_count == 1 and (@holds_corner or game.freedom == :hinged) {
     to = table_point(event) - pivot(game.top_sheet, game.work.pins, pose)
-    game.move_to(swung(pose, to - step, to))
+    moves.move_to(swung(pose, to - step, to))
   } else {
-    game.move_to(Pose { ..pose, shift: pose.shift + step, scale: pose.scale * motion.scale })
+    moves.move_to(Pose { ..pose, shift: pose.shift + step, scale: pose.scale * motion.scale })
   }
 }
 
@@ -60,12 +62,12 @@ pub fn lift(event: PointerEvent) {
   // A pinch isn't let go until its last finger lifts.
   if @was_dragged and not @is_down {
     @was_dragged = false
-    game.snap()
+    moves.snap()
   }
 
   if not is_tap { return }
   match game.stage {
-    :pinning(_) => game.pick(none)
+    :pinning(_) => picking.pick(none)
     :drilling => drilling.choose(cell_under(table_point(event)))
   }
 }
@@ -88,7 +90,7 @@ pub fn press_key(event: KeyEvent) {
 
 fn nudge(across: Int, down: Int) {
   pose = game.top_layer.pose
-  game.move_to(Pose { ..pose, shift: pose.shift + point(F64(across), F64(down)) * 25.0 })
+  moves.move_to(Pose { ..pose, shift: pose.shift + point(F64(across), F64(down)) * 25.0 })
 }
 
 table direction(key: Str) -> (Int, Int)? {

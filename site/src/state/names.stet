@@ -9,6 +9,7 @@ import ../rules/rect { Rect }
 import ../rules/stack { FittedPin }
 import ./camera
 import ./game
+import ./picking
 import ./thread
 
 // This keeps a name out of the glass's round corners.
@@ -32,7 +33,7 @@ live glass_size = size_of(:glass)
 pub live glass = rect_around(:glass, @glass_size / 2.0)
 
 // These are the rings that are drawn.
-live rings: List<RingId> = if game.picked is some(picked) {
+live rings: List<RingId> = if picking.picked is some(picked) {
   [RingId.above(picked)] + List.filled_by(game.marks_below.size, id => RingId.below(id))
 } else {
   List.filled_by(game.marks_above.size, id => RingId.above(id))
@@ -77,7 +78,7 @@ pub fn blur(ring: RingId) {
 }
 
 fn label_of(ring: RingId) -> RingLabel {
-  is_chosen = ring is :above(id) and game.picked == id
+  is_chosen = ring is :above(id) and picking.picked == id
 
   size = size_of(:name(ring))
   RingLabel {

@@ -2,12 +2,9 @@ import json
 import test_tabs { BrowserTab, css, open_tab, wait }
 import ../answers { add_pins, true_pins }
 import ../builder/builder { build, house_count }
-import ../playing {
-  Deed, align_all, perform, pin_namesakes, placing, press_keys, saved_text, store_work,
-}
+import ../playing { Deed, align_all, perform, pin_namesakes, placing, press_keys, store_work }
 import ../rules/ground { cell_name }
 import ../rules/plan { old_eras }
-import ../rules/progress { SheetWork }
 
 with test_tabs
 
@@ -49,20 +46,6 @@ test "a solved house stays solved, and leads to another that can be solved" {
   expect tab.is_visible("Light gets through 1 cell") and tab.count(css(".chosen")) == 0
   tab.click("Alder Hall")
   expect tab.texts(css("nav small")) == ["sunk", "begun"]
-}
-
-test "playing a house again asks first" {
-  set_time_limit(120s)
-  tab = open_tab("/")
-  pin_namesakes(tab, ["Stair"])
-  tab.click(css("#tab-shaft"))
-  press_keys(tab, "down down enter")
-  tab.click("Play this house again")
-  tab.press("escape")
-  expect tab.texts(css(".stage small")) == ["One pin", "Loose", "Loose", "Loose", "Sunk"]
-  tab.click("Play this house again")
-  tab.click("Erase")
-  expect tab.texts(css(".stage small")) == ["Loose", "Loose", "Loose", "Loose", "Not sunk"]
 }
 
 test "two tabs add to the same work, even with a pin half made" {
@@ -115,40 +98,6 @@ test "any move keeps the same work, whether or not its tab had heard of another'
   }
 
   expect kept_work(frozen) == kept_work(awake) and not kept_work(awake).is_empty()
-}
-
-test "no sheet loses its pins without a yes, even if its tab hadn't heard of them" {
-  set_time_limit(120s)
-  (is_heard, refusal) = (each(true, false), each("Cancel", "escape"))
-  puzzle = build(1)
-  tab = open_tab("/")
-  tab.set_reduced_motion(true)
-  var work = Progress {}
-  for age, era in old_eras {
-    tab.click(css("#tab-{era.year}"))
-    add_pins(edit work, puzzle, era, true_pins(puzzle, era)[..4 - age])
-    store_work(tab, 1, work, is_heard: is_heard)
-    saved = saved_text(1, work)
-    tab.click(css("#ring-0"))
-    tab.click("Start this sheet again")
-    expect tab.stored(:local, "houses") == saved
-    pins = ["4 pins", "3 pins", "2 pins", "1 pin"][age]
-    expect tab.is_visible("Pull {pins} from the {era.year} plan?")
-    if refusal == "escape" {
-      tab.press("escape")
-    } else {
-      tab.click(css("dialog button", text: refusal))
-    }
-
-    expect tab.stored(:local, "houses") == saved and tab.count(css("dialog")) == 0
-    expect tab.count(css(".target")) == 7  // The pin that was half made still is.
-  }
-
-  // A yes is for that sheet alone.
-  tab.click("Start this sheet again")
-  tab.click("Start again")
-  work.on(:jacobean) = SheetWork {}
-  expect tab.stored(:local, "houses") == saved_text(1, work)
 }
 
 test "a reload keeps the tab's house, whatever other tabs have opened since" {

@@ -6,6 +6,8 @@ import ../rules/pose { Point, point }
 import ../rules/stack { table_top }
 import ./camera
 import ./game
+import ./moves
+import ./picking
 import ./saves
 
 // A thread that's let go within this many centimeters of a feature is tied to it. That's with the
@@ -38,7 +40,7 @@ pub fn press(event: PointerEvent) {
 pub fn move(ring: FeatureId, event: PointerEvent) {
   if @pointers.move(event) is none { return }
   box = page.rect("#table") else return
-  if not @was_dragged { game.pick(ring) }
+  if not @was_dragged { picking.pick(ring) }
   @was_dragged = true
   pixels = point(event.client_x - box.x, event.client_y - box.y)
   @free_end = table_top.low + pixels * table_top.size().x / box.width
@@ -48,7 +50,7 @@ pub fn move(ring: FeatureId, event: PointerEvent) {
 pub fn lift(event: PointerEvent) {
   @pointers.lift(event)
   end = @free_end.take() else return
-  if is_over_glass(event) and feature_near(end) is some(feature) { game.pin_to(feature) }
+  if is_over_glass(event) and feature_near(end) is some(feature) { moves.pin_to(feature) }
 }
 
 fn feature_near(end: Point) -> FeatureId? {
@@ -70,5 +72,5 @@ pub fn cancel(event: PointerEvent) {
 pub fn click(ring: FeatureId, event: PointerEvent) {
   // A mouse's drag ends with a click, which mustn't pick the ring again. A key's click counts 0.
   if @was_dragged and event.click_count > 0 { return }
-  game.pick(if game.picked == ring { none } else { ring })
+  picking.pick(if picking.picked == ring { none } else { ring })
 }

@@ -1,20 +1,24 @@
 // The notebook's advice about the top sheet, and the button that goes with it.
 import ../rules/advice { Situation, advise }
 import ../state/game
+import ../state/moves
+import ../state/picking
 import ../words { advice_text }
 
 live advice = advise(game.overlay, Situation {
   layer: game.top_layer,
   agreement: game.agreement,
   is_close: game.is_close,
-  picked: game.picked,
+  picked: picking.picked,
 })
 
 pub view SheetAdvice() {
   <div class="advice">
     <p role="status">{advice_text(@advice, game.overlay)}</p>
     match @advice {
-      :finish_pin(_) | :no_such_feature(_) => <button on.click={game.pick(none)}>"Cancel"</button>
+      :finish_pin(_) | :no_such_feature(_) => <button on.click={picking.pick(none)}>
+        "Cancel"
+      </button>
       :close => <button class="primary" on.click={snap()}>"Snap to the walls"</button>
       :go_on => {
         <button class="primary" on.click={go_on()}>
@@ -31,7 +35,7 @@ pub view SheetAdvice() {
 
 // The button goes, so the keyboard is taken to the table.
 fn snap() {
-  game.snap()
+  moves.snap()
   Window.focus("table")
 }
 

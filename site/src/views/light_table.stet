@@ -7,6 +7,7 @@ import ../state/camera
 import ../state/game
 import ../state/hand
 import ../state/names
+import ../state/picking
 import ../state/thread
 import ./drawing { Drawing }
 import ./grid { DrillMarks, Grid }
@@ -27,7 +28,7 @@ pub view LightTable() {
       style.--pan-x={camera.pan.x}
       style.--pan-y={camera.pan.y}
       class.drilling={is_drilling}
-      class.picking={game.picked is not none}
+      class.picking={picking.picked is not none}
     >
       <svg
         id="table"
@@ -58,7 +59,7 @@ pub view LightTable() {
         <Grid/>
         if can_move { <Grips/> }
         if is_drilling { <DrillMarks/> } else { <Springs/> }
-        if game.picked is some(ring) and thread.free_end is some(end) {
+        if picking.picked is some(ring) and thread.free_end is some(end) {
           <path class="thread" d="M{xy(game.marks_above[ring])}L{xy(end)}"/>
         }
       </svg>

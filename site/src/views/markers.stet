@@ -6,7 +6,9 @@ import ../rules/pose { Point }
 import ../rules/stack { FittedPin, table_top }
 import ../state/camera
 import ../state/game
+import ../state/moves
 import ../state/names { RingId }
+import ../state/picking
 import ../state/thread
 import ../words { length_text }
 
@@ -17,7 +19,7 @@ pub view Markers() {
   for id, at in game.marks_above key id {
     <Anchor at={at}><Ring id={id}/></Anchor>
   }
-  if game.picked is some(picked) {
+  if picking.picked is some(picked) {
     for id, at in game.marks_below key id {
       <Anchor at={at}><Target id={id} picked={picked}/></Anchor>
     }
@@ -77,8 +79,8 @@ view Ring(id: FeatureId) {
     year={game.top.year}
     id="ring-{id}"
     class="era-{game.top.name}"
-    aria-pressed={game.picked == id}
-    hidden={game.picked is some(other) and other != id}
+    aria-pressed={picking.picked == id}
+    hidden={picking.picked is some(other) and other != id}
     on.pointerdown={thread.press(event)}
     on.pointermove={thread.move(id, event)}
     on.pointerup={thread.lift(event)}
@@ -97,7 +99,7 @@ view Target(id: FeatureId, picked: FeatureId) {
     data-allow-double-press=""
     on.click={
       Window.focus("ring-{picked}")
-      game.pin_to(id)
+      moves.pin_to(id)
     }
   />
 }

@@ -2,6 +2,7 @@
 import icons { Icon }
 import ../rules/stack { FittedPin }
 import ../state/game
+import ../state/moves
 import ../words { length_text }
 
 pub view PinList() {
@@ -34,6 +35,6 @@ view PinRow(fitted: FittedPin) {
       </small>
     </div>
     <span class="error">{length_text(error_mm)}</span>
-    <button class="small" aria-label="Pull pin {number}" on.click={game.pull(pin)}>"Pull"</button>
+    <button class="small" aria-label="Pull pin {number}" on.click={moves.pull(pin)}>"Pull"</button>
   </li>
 }

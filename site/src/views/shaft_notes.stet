@@ -1,5 +1,4 @@
 // The notebook's pages for choosing where the shaft goes, and for when it's sunk.
-import widgets/dialog
 import ../builder/builder { house_count }
 import ../rules/ground { cell_count, cell_name }
 import ../rules/plan { Era }
@@ -8,6 +7,7 @@ import ../rules/stack { lit_cells }
 import ../state/drilling
 import ../state/game
 import ../state/saves
+import ../state/starting_again
 import ../words { drilling_advice, glowing_cells, house_name, verdict }
 
 pub view ShaftNotes() {
@@ -51,16 +51,9 @@ pub view SolvedNotes() {
     <a class="button primary" href="?house={next}" id="next-house">"On to {house_name(next)}"</a>
   </div>
   <Narrowing poses={game.puzzle.sheets.map(sheet => sheet.true_pose())}/>
-  <button class="small" on.click={await ask_to_start_again()}>"Play this house again"</button>
-}
-
-fn ask_to_start_again() {
-  house = saves.number
-  question = "Erase your work on {house_name(house)}?"
-  agreed = await dialog.confirm(question, accept: "Erase", is_destructive: true)
-
-  // Back may have opened another house while the question was up.
-  if agreed and saves.number == house { game.start_house_again() }
+  <button class="small" on.click={await starting_again.ask_about_house()}>
+    "Play this house again"
+  </button>
 }
 
 view Narrowing(poses: List<Pose>) {

@@ -1,11 +1,13 @@
 // The notebook's page for the top sheet.
-import widgets/dialog
 import ../art/lettering { surveyor_of }
 import ../rules/fit { largest_scale, smallest_scale }
 import ../rules/pose { shortest_turn }
 import ../state/dials
 import ../state/game
+import ../state/moves
 import ../state/saves
+import ../state/starting_again
+import ../state/undo
 import ../words { archive_notes, handling_tip }
 import ./advice { SheetAdvice }
 import ./help { Brief }
@@ -25,37 +27,23 @@ pub view SheetNotes() {
   <PinList/>
   <Dials/>
   <div class="row">
-    <button class="small" disabled={is_archive_open} on.click={game.read_archive()}>
+    <button class="small" disabled={is_archive_open} on.click={moves.read_archive()}>
       "Hint from the archive"
     </button>
     // These two wrap together, so that they stay side by side.
     <div class="row">
-      <button class="small" on.click={await ask_to_start_again()}>"Start this sheet again"</button>
-      <button class="small" disabled={not game.can_undo} on.click={undo()}>"Undo"</button>
+      <button class="small" on.click={await starting_again.ask_about_sheet()}>
+        "Start this sheet again"
+      </button>
+      <button class="small" disabled={not undo.is_possible} on.click={take_back()}>"Undo"</button>
     </div>
   </div>
 }
 
 // A disabled button can't keep the keyboard, so that's taken to the table.
-fn undo() {
-  game.undo()
-  if not game.can_undo { Window.focus("table") }
-}
-
-fn ask_to_start_again() {
-  saves.catch_up()
-  count = game.work.pins.all.size
-  if count == 0 {
-    game.put_sheet_back()
-    return
-  }
-
-  asked_about = (saves.number, game.stage)
-  question = "Pull {count.with_noun("pin", "pins")} from the {game.top.year} plan?"
-  agreed = await dialog.confirm(question, accept: "Start again", is_destructive: true)
-
-  // Another house or sheet may have come up while the question was.
-  if agreed and (saves.number, game.stage) == asked_about { game.start_sheet_again() }
+fn take_back() {
+  moves.take_back()
+  if not undo.is_possible { Window.focus("table") }
 }
 
 view Archive() {

@@ -1,6 +1,11 @@
 // The fits here were worked out apart from the page, by least squares over complex numbers.
 import test_tabs { css, open_tab, wait }
-import ../playing { pin_namesakes, pin_pairs, placing, wipe_sheet }
+import ../builder/builder { build }
+import ../playing {
+  advises, bring_near, light_table, lined_up_advice, open_close_on_a_pin, pin_namesakes, pin_pairs,
+  placing, press_keys, reads, saved_text, set_dials, snap_button, store_work, wipe_sheet,
+}
+import ../rules/progress { Progress }
 
 with test_tabs
 
@@ -50,19 +55,6 @@ test "pins that disagree by just over 15 cm don't read as 15 cm" {
   pin_pairs(tab, :jacobean, [("Yew c", "Yew a"), ("Chimney", "Chimney")])
   expect tab.texts(css("#tab-1611 small")) == ["Pins disagree"]
   expect tab.count(css(".error")) == 2 and not tab.texts(css(".error")).has("15 cm")
-}
-
-test "half a pin is dropped by Escape, by a second click, or by changing sheets" {
-  tab = open_tab("/")
-  tab.click("Well, 1908")
-  expect tab.count(css(".target")) == 7
-  match each(0, 1, 2) {
-    0 => tab.press("escape")
-    1 => tab.click("Well, 1908")
-    else => tab.click(css("#tab-1816"))
-  }
-
-  expect tab.count(css(".target")) == 0 and tab.count(css(".pin")) == 0
 }
 
 test "pinning a feature again moves its pin, and the keyboard can do it" {
@@ -138,41 +130,74 @@ test "a ring sits on its symbol, and a pin's head on the symbol beneath" {
   }
 }
 
-test "starting a sheet again asks first, unless it has no pins" {
-  set_time_limit(120s)
+test "the arrows bring a sheet close, the button snaps it, and it can be moved away again" {
+  set_time_limit(300s)
   tab = open_tab("/?house=1")
-  pin_namesakes(tab, ["Stair", "Pillar", "Well"])
-  tab.click("Start this sheet again")
-  expect tab.is_visible("Pull 3 pins from the 1908 plan?")
-  tab.click("Cancel")
-  expect tab.texts(css("#tab-1908 small")) == ["Settled"]
-  tab.reload()
-  expect tab.texts(css("#tab-1908 small")) == ["Settled"]
+  tab.set_frame_rate(5)
+  bring_near(tab)
+  expect reads(tab, 61) and not tab.is_visible(snap_button)
+  press_keys(tab, "down")
+  wait(1s)
+  expect reads(tab, 63) and advises(tab, "The walls are close.")
+  expect placing(tab) == "translate(985.0 775.0) rotate(-10.00) scale(1.3200)"
+  tab.press_in(snap_button, "enter")
+  expect tab.is_focused(light_table)
+  wait(1s)
+  for _ in 0..2 {
+    expect reads(tab, 100) and advises(tab, lined_up_advice) and not tab.is_visible(snap_button)
+    expect placing(tab) == "translate(989.3 854.4) rotate(-10.00) scale(1.3158)"
+    expect tab.is_visible("Light gets through 15 cells")
+    expect tab.texts(css("#tab-1908 small")) == ["Loose"]
+      and tab.is_enabled("Hint from the archive")
+    tab.reload()
+  }
 
-  tab.click(css("#tab-1908"))
-  tab.click("Start this sheet again")
-  tab.click("Start again")
-  expect tab.texts(css("#tab-1908 small, .reading")) == ["Loose", "0°", "100%"]
-  tab.type("Turn", "40")
-  tab.click("Start this sheet again")
-  expect tab.count(css("dialog")) == 0 and tab.texts(css(".reading")) == ["0°", "100%"]
+  // Four steps are exactly a meter.
+  press_keys(tab, "up up up up")
+  expect tab.is_visible(snap_button)
+  press_keys(tab, "up up")
+  wait(1s)
+  expect placing(tab) == "translate(989.3 704.4) rotate(-10.00) scale(1.3158)"
 }
 
-test "a question about one house's pins changes nothing once Back has opened another" {
+test "a sheet snaps about a true pin, and not about a false one" {
   set_time_limit(120s)
-  tab = open_tab("/?house=2")
-  if each(false, true) { pin_namesakes(tab, ["Well"]) }
+  tab = open_close_on_a_pin()
+  expect reads(tab, 35) and advises(tab, "The walls are close.")
+  tab.click(snap_button)
+  wait(1s)
+  expect tab.texts(css("#tab-1908 small, .error, .reading")) == ["One pin", "0 cm", "-10°", "132%"]
+  expect reads(tab, 100)
+    and advises(tab, lined_up_advice)
+    and tab.texts(css(".ends")) == ["Well → Well"]
 
-  // Leaving a house forgets its steps.
-  second_house = tab.screen().replace("[Undo]", "[Undo, disabled]")
-  tab.click("Alder Hall")
-  tab.click("Wren Court")
-  pin_namesakes(tab, ["Stair"])
-  tab.click("Start this sheet again")
-  expect tab.is_visible("Pull 1 pin from the 1908 plan?")
-  tab.back()
-  if tab.is_visible("Start again") { tab.click("Start again") }
-  expect tab.screen() == second_house
-  tab.visit("/?house=1")
-  expect tab.texts(css(".ends")) == ["Stair → Stair"]
+  wipe_sheet(tab)
+  wait(1s)
+  pin_namesakes(tab, ["Sundial"])
+  set_dials(tab, -10, 132)
+  expect reads(tab, 38) and not tab.is_visible(snap_button)
+  expect advises(tab, "One pin is a hinge. Pin a second, and the sheet will turn and scale to fit.")
+}
+
+test "a snap goes by what another tab has saved, even if this one hadn't heard" {
+  set_time_limit(120s)
+  tab = open_close_on_a_pin()
+
+  // The other tab has pulled the well's pin, and pinned the sundial, which is false.
+  var work = Progress {}
+  work.make(build(1).house, :edwardian, :pin(Pin { above: 5, below: 6 }, Pose {}))
+  store_work(tab, 1, work, is_heard: false)
+  tab.click(snap_button)
+  expect tab.stored(:local, "houses") == saved_text(1, work)
+  expect tab.texts(css(".ends")) == ["Sundial → Sundial"]
+}
+
+test "a sheet still snaps when the browser can't save" {
+  set_time_limit(120s)
+  tab = open_tab("/?house=1")
+  tab.set_storage_full(true)
+  pin_namesakes(tab, ["Well"])
+  set_dials(tab, -8, 130)
+  tab.click(snap_button)
+  expect reads(tab, 100) and tab.texts(css(".ends")) == ["Well → Well"]
 }

@@ -1,5 +1,5 @@
 import test_tabs { BrowserTab, css, open_tab, wait }
-import ./playing {
+import ../playing {
   advises, holds, light_table, line_up, open_house, pin_namesakes, pin_pairs, placing, press_keys,
   reads, set_dials, wipe_sheet,
 }
