@@ -6,10 +6,11 @@ import ../rules/stack { table_top }
 import ./game
 import ./hand
 import ./picking
+import ./sheets
 import ./thread
 
-live above = game.top_sheet.marks.map(mark => Ring.at(game.top_layer.pose.apply(mark)))
-live below = game.marks_below.map(Ring.at)
+live above = sheets.top.marks.map(mark => Ring.at(sheets.top_layer.pose.apply(mark)))
+live below = sheets.marks_below.map(Ring.at)
 
 live wanted = if picking.picked is none {
   Frame.around(@above, @below)
@@ -36,8 +37,8 @@ fn shows(at: Point) -> Bool {
 
 // The view may have left one end of a pin behind, but never both.
 pub fn head_of(pin: Pin) -> Point {
-  lower = game.marks_below[pin.below]
-  if shows(lower) { lower } else { game.marks_above[pin.above] }
+  lower = sheets.marks_below[pin.below]
+  if shows(lower) { lower } else { sheets.marks_above[pin.above] }
 }
 
 // It waits for the hand to let go, or the table would shift under the pointer.

@@ -5,6 +5,7 @@ import ../rules/pose { Point, Pose, point }
 import ./game
 import ./moves
 import ./saves
+import ./sheets
 
 // A pointer that goes further than this many pixels isn't tapping. By then the browser has decided
 // whether a finger scrolls the page.
@@ -90,7 +91,7 @@ pub fn set(setting: Setting) {
     return
   }
 
-  pose = game.top_layer.pose
+  pose = sheets.top_layer.pose
   moves.move_to(match setting {
     :turn(degrees) => Pose { ..pose, degrees: F64(degrees) }
     :scale(percent) => Pose { ..pose, scale: F64(percent) / 100.0 }

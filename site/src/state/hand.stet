@@ -10,6 +10,7 @@ import ./game
 import ./moves
 import ./picking
 import ./saves
+import ./sheets
 
 // A press this many pixels from a corner takes hold of the corner.
 const grip_reach = 26.0
@@ -38,7 +39,7 @@ pub fn press(event: PointerEvent) {
   if event.button != 0 { return }
   @pointers.press(event)
   reach = grip_reach * centimeters_per_pixel(event)
-  corners = game.top_sheet.corners().map(corner => game.top_layer.pose.apply(corner))
+  corners = sheets.top.corners().map(corner => sheets.top_layer.pose.apply(corner))
   @holds_corner = corners.any(corner => (corner - table_point(event)).length() <= reach)
 }
 
@@ -47,9 +48,9 @@ pub fn move(event: PointerEvent) {
   if game.stage == :drilling { return }
   @was_dragged = true
   step = point(motion.dx, motion.dy) * centimeters_per_pixel(event)
-  pose = game.top_layer.pose
-  if motion.pointer_count == 1 and (@holds_corner or game.freedom == :hinged) {
-    to = table_point(event) - pivot(game.top_sheet, game.work.pins, pose)
+  pose = sheets.top_layer.pose
+  if motion.pointer_count == 1 and (@holds_corner or sheets.freedom == :hinged) {
+    to = table_point(event) - pivot(sheets.top, sheets.work.pins, pose)
     moves.move_to(swung(pose, to - step, to))
   } else {
     moves.move_to(Pose { ..pose, shift: pose.shift + step, scale: pose.scale * motion.scale })
@@ -89,7 +90,7 @@ pub fn press_key(event: KeyEvent) {
 }
 
 fn nudge(across: Int, down: Int) {
-  pose = game.top_layer.pose
+  pose = sheets.top_layer.pose
   moves.move_to(Pose { ..pose, shift: pose.shift + point(F64(across), F64(down)) * 25.0 })
 }
 

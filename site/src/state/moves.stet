@@ -9,10 +9,12 @@ import ./game
 import ./glide
 import ./picking
 import ./saves
+import ./sheets
 import ./undo
+import ./walls
 
 pub fn move_to(pose: Pose) {
-  if game.freedom == :fixed { return }
+  if sheets.freedom == :fixed { return }
   glide.finish()
   make(:place(pose))
 }
@@ -21,24 +23,24 @@ pub fn move_to(pose: Pose) {
 pub fn snap() {
   // Another tab may have pinned this sheet, or moved the one beneath.
   saves.catch_up()
-  pose = game.snapped else return
-  glide.set_off(game.drawn_pose)
+  pose = walls.snapped else return
+  glide.set_off(sheets.drawn_pose)
   make(:place(pose))
 }
 
 pub fn pin_to(below: FeatureId) {
   above = picking.picked else return
   pin = Pin { above, below }
-  if not pin.joins_alike(game.puzzle.house, game.top) {
-    (upper, lower) = (game.top_sheet.plan.features[above], game.sheet_beneath.plan.features[below])
+  if not pin.joins_alike(game.puzzle.house, game.top_era) {
+    (upper, lower) = (sheets.top.plan.features[above], sheets.beneath.plan.features[below])
     toasts.show(mismatch(upper.kind, lower.kind), kind: :warning)
     return
   }
 
-  refit(:pin(pin, game.top_layer.pose))
+  refit(:pin(pin, sheets.top_layer.pose))
 }
 
-pub fn pull(pin: Pin) { refit(:pull(pin, game.top_layer.pose)) }
+pub fn pull(pin: Pin) { refit(:pull(pin, sheets.top_layer.pose)) }
 pub fn read_archive() { make(:read_archive) }
 pub fn reset_pins_and_pose() { refit(:start_again) }
 
@@ -51,12 +53,12 @@ pub fn take_back() {
 }
 
 fn refit(move: Move) {
-  glide.set_off(game.drawn_pose)
+  glide.set_off(sheets.drawn_pose)
   picking.pick(none)
   make(move)
 }
 
 fn make(move: Move) {
-  step = saves.save_move(game.puzzle.house, game.top, move) else return
+  step = saves.save_move(game.puzzle.house, game.top_era, move) else return
   undo.remember(step)
 }

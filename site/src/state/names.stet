@@ -10,6 +10,7 @@ import ../rules/stack { FittedPin }
 import ./camera
 import ./game
 import ./picking
+import ./sheets
 import ./thread
 
 // This keeps a name out of the glass's round corners.
@@ -34,15 +35,15 @@ pub live glass = rect_around(:glass, @glass_size / 2.0)
 
 // These are the rings that are drawn.
 live rings: List<RingId> = if picking.picked is some(picked) {
-  [RingId.above(picked)] + List.filled_by(game.marks_below.size, id => RingId.below(id))
+  [RingId.above(picked)] + List.filled_by(sheets.marks_below.size, id => RingId.below(id))
 } else {
-  List.filled_by(game.marks_above.size, id => RingId.above(id))
+  List.filled_by(sheets.marks_above.size, id => RingId.above(id))
 }
 
 live scene = Scene {
   glass: @glass.grown(-rim),
   fixtures: [rect_of(:light_count, origin), rect_of(:agreement, origin)]
-    + game.pins.flat_map(fitted => rects_of_pin(fitted)),
+    + sheets.pins.flat_map(fitted => rects_of_pin(fitted)),
   labels: @rings.map(ring => label_of(ring)),
 }
 
@@ -97,8 +98,8 @@ fn rects_of_pin(fitted: FittedPin) -> List<Rect> {
 
 fn middle_of(ring: RingId) -> Point {
   pixel_of(match ring {
-    :above(id) => game.marks_above[id]
-    :below(id) => game.marks_below[id]
+    :above(id) => sheets.marks_above[id]
+    :below(id) => sheets.marks_below[id]
   })
 }
 

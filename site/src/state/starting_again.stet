@@ -4,17 +4,18 @@ import ../words { house_name }
 import ./game
 import ./moves
 import ./saves
+import ./sheets
 
 pub fn ask_about_sheet() {
   saves.catch_up()
-  count = game.work.pins.all.size
+  count = sheets.work.pins.all.size
   if count == 0 {
     moves.reset_pose()
     return
   }
 
   asked_about = (saves.number, game.stage)
-  question = "Pull {count.with_noun("pin", "pins")} from the {game.top.year} plan?"
+  question = "Pull {count.with_noun("pin", "pins")} from the {game.top_era.year} plan?"
   agreed = await dialog.confirm(question, accept: "Start again", is_destructive: true)
 
   // Another house or sheet may have come up while the question was.

@@ -9,6 +9,7 @@ import ./game
 import ./moves
 import ./picking
 import ./saves
+import ./sheets
 
 // A thread that's let go within this many centimeters of a feature is tied to it. That's with the
 // whole table in view, and it's the same distance on the screen at any zoom.
@@ -54,7 +55,7 @@ pub fn lift(event: PointerEvent) {
 }
 
 fn feature_near(end: Point) -> FeatureId? {
-  gaps = game.marks_below.map(mark => (mark - end).length())
+  gaps = sheets.marks_below.map(mark => (mark - end).length())
   nearest = try gaps.find_where(gap => gaps.all(other => gap <= other))
   if gaps[nearest] * camera.zoom <= reach { nearest } else { none }
 }

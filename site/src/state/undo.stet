@@ -9,16 +9,16 @@ var steps = Map<Era, List<Step>>()
 
 // A step is checked against the work as it's saved, which may have pins that aren't shown.
 pub live is_possible = saves.progress_at(saves.number) is some(saved)
-  and @steps.get(game.top)?.last() is some(step)
-  and step.can_be_undone(saved.on(game.top))
+  and @steps.get(game.top_era)?.last() is some(step)
+  and step.can_be_undone(saved.on(game.top_era))
 
-pub fn remember(step: Step) { @steps.get_or_insert(game.top, []).push(step) }
+pub fn remember(step: Step) { @steps.get_or_insert(game.top_era, []).push(step) }
 
 // Gives up the top sheet's last step, if it can still be taken back.
 pub fn take_last_step() -> Step? {
   // Another tab may have changed this sheet's pins.
   saves.catch_up()
-  if @is_possible { @steps[game.top].pop() } else { none }
+  if @is_possible { @steps[game.top_era].pop() } else { none }
 }
 
 task forget_other_houses_steps {

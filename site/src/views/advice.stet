@@ -3,18 +3,20 @@ import ../rules/advice { Situation, advise }
 import ../state/game
 import ../state/moves
 import ../state/picking
+import ../state/sheets
+import ../state/walls
 import ../words { advice_text }
 
-live advice = advise(game.overlay, Situation {
-  layer: game.top_layer,
-  agreement: game.agreement,
-  is_close: game.is_close,
+live advice = advise(walls.overlay, Situation {
+  layer: sheets.top_layer,
+  agreement: walls.agreement,
+  is_close: walls.is_close,
   picked: picking.picked,
 })
 
 pub view SheetAdvice() {
   <div class="advice">
-    <p role="status">{advice_text(@advice, game.overlay)}</p>
+    <p role="status">{advice_text(@advice, walls.overlay)}</p>
     match @advice {
       :finish_pin(_) | :no_such_feature(_) => <button on.click={picking.pick(none)}>
         "Cancel"

@@ -3,6 +3,7 @@ import ../art/paths { rectangles }
 import ../rules/ground { cell_count, cell_name, cell_size, column_name, columns, rows, square }
 import ../state/drilling
 import ../state/game
+import ../state/sheets
 
 const all_squares = rectangles(List.filled_by(cell_count, cell => square(cell)))
 
@@ -16,8 +17,8 @@ pub view Grid() {
   }
 
   // The light seems to gather as there are fewer places for it to get through.
-  <g class="light" fill-opacity={0.13 + 0.8 / F64(max(game.lit.size, 1))}>
-    for cell in game.lit {
+  <g class="light" fill-opacity={0.13 + 0.8 / F64(max(sheets.lit.size, 1))}>
+    for cell in sheets.lit {
       <path class="lit" data-cell={cell_name(cell)} d={rectangles([square(cell).grown(-9)])}/>
     }
   </g>

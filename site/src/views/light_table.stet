@@ -8,7 +8,9 @@ import ../state/game
 import ../state/hand
 import ../state/names
 import ../state/picking
+import ../state/sheets
 import ../state/thread
+import ../state/walls
 import ./drawing { Drawing }
 import ./grid { DrillMarks, Grid }
 import ./hatching { Hatching }
@@ -19,7 +21,7 @@ const drilling_zoom = 1.42
 
 pub view LightTable() {
   is_drilling = game.stage == :drilling
-  can_move = not is_drilling and game.freedom != :fixed
+  can_move = not is_drilling and sheets.freedom != :fixed
 
   <div id="glass" class="glass" on.mount={names.measure(:glass, element)}>
     <div
@@ -45,14 +47,14 @@ pub view LightTable() {
       >
         <Backdrop/>
         for sheet in game.puzzle.sheets key sheet.era {
-          if Int(sheet.era) > Int(game.top) { continue }
+          if Int(sheet.era) > Int(game.top_era) { continue }
           <g
-            class="sheet era-{sheet.era.name} {depth_of(sheet.era, game.top)}"
-            transform={transform(game.poses[Int(sheet.era)])}
+            class="sheet era-{sheet.era.name} {depth_of(sheet.era, game.top_era)}"
+            transform={transform(sheets.poses[Int(sheet.era)])}
           >
             <Drawing sheet={sheet}/>
-            if not is_drilling and Int(sheet.era) >= Int(game.top.later()) {
-              <Hatching sheet={sheet} pose={game.poses[Int(sheet.era)]}/>
+            if not is_drilling and Int(sheet.era) >= Int(game.top_era.later()) {
+              <Hatching sheet={sheet} pose={sheets.poses[Int(sheet.era)]}/>
             }
           </g>
         }
@@ -60,23 +62,23 @@ pub view LightTable() {
         if can_move { <Grips/> }
         if is_drilling { <DrillMarks/> } else { <Springs/> }
         if picking.picked is some(ring) and thread.free_end is some(end) {
-          <path class="thread" d="M{xy(game.marks_above[ring])}L{xy(end)}"/>
+          <path class="thread" d="M{xy(sheets.marks_above[ring])}L{xy(end)}"/>
         }
       </svg>
       if not is_drilling { <Markers/> }
     </div>
     <div class="readouts">
       <p class="light-count" on.mount={names.measure(:light_count, element)}>
-        "Light gets through {game.lit.size.with_noun("cell", "cells")}"
+        "Light gets through {sheets.lit.size.with_noun("cell", "cells")}"
       </p>
       if not is_drilling {
         // The key has it measured again when it may have moved, which needn't change its size.
         <p
-          key={(names.glass, game.lit.size)}
+          key={(names.glass, sheets.lit.size)}
           class="agreement"
           on.mount={names.measure(:agreement, element)}
         >
-          "Walls agree: {game.agreement}%"
+          "Walls agree: {walls.agreement}%"
         </p>
       }
     </div>
@@ -94,19 +96,19 @@ view Backdrop() {
 
 // Each pin's two features are joined by a spring, which is as long as the pin's error.
 view Springs() {
-  for fitted in game.pins key fitted.pin.above {
+  for fitted in sheets.pins key fitted.pin.above {
     <path
       class="spring {fitted.strain().name}"
-      d={spring(game.marks_above[fitted.pin.above], game.marks_below[fitted.pin.below])}
+      d={spring(sheets.marks_above[fitted.pin.above], sheets.marks_below[fitted.pin.below])}
     />
   }
 }
 
 view Grips() {
-  for i, corner in game.top_sheet.corners() key i {
+  for i, corner in sheets.top.corners() key i {
     <g
-      class="grip era-{game.top.name}"
-      transform="translate({xy(game.top_layer.pose.apply(corner))})"
+      class="grip era-{game.top_era.name}"
+      transform="translate({xy(sheets.top_layer.pose.apply(corner))})"
     >
       <circle r="36"/>
       <path d="M17 6A18 18 0 1 1 14-11M17-22V-9H4"/>

@@ -9,18 +9,19 @@ import ../state/game
 import ../state/moves
 import ../state/names { RingId }
 import ../state/picking
+import ../state/sheets
 import ../state/thread
 import ../words { length_text }
 
 // The flagged pin is drawn last, so that no other can cover it.
-live stacked_pins = game.pins.sorted_by(fitted => fitted.is_flagged)
+live stacked_pins = sheets.pins.sorted_by(fitted => fitted.is_flagged)
 
 pub view Markers() {
-  for id, at in game.marks_above key id {
+  for id, at in sheets.marks_above key id {
     <Anchor at={at}><Ring id={id}/></Anchor>
   }
   if picking.picked is some(picked) {
-    for id, at in game.marks_below key id {
+    for id, at in sheets.marks_below key id {
       <Anchor at={at}><Target id={id} picked={picked}/></Anchor>
     }
   }
@@ -75,10 +76,10 @@ view NamedRing(ring: RingId, name: Str, year: Int, ...button) {
 view Ring(id: FeatureId) {
   <NamedRing
     ring={:above(id)}
-    name={game.top_sheet.name_of(id)}
-    year={game.top.year}
+    name={sheets.top.name_of(id)}
+    year={game.top_era.year}
     id="ring-{id}"
-    class="era-{game.top.name}"
+    class="era-{game.top_era.name}"
     aria-pressed={picking.picked == id}
     hidden={picking.picked is some(other) and other != id}
     on.pointerdown={thread.press(event)}
@@ -93,9 +94,9 @@ view Ring(id: FeatureId) {
 view Target(id: FeatureId, picked: FeatureId) {
   <NamedRing
     ring={:below(id)}
-    name={game.sheet_beneath.name_of(id)}
-    year={game.top.later().year}
-    class="target era-{game.top.later().name}"
+    name={sheets.beneath.name_of(id)}
+    year={game.top_era.later().year}
+    class="target era-{game.top_era.later().name}"
     data-allow-double-press=""
     on.click={
       Window.focus("ring-{picked}")

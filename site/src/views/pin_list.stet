@@ -3,16 +3,17 @@ import icons { Icon }
 import ../rules/stack { FittedPin }
 import ../state/game
 import ../state/moves
+import ../state/sheets
 import ../words { length_text }
 
 pub view PinList() {
   <section tabindex="-1" aria-label="Pins">
-    <h3>"Pins into the {game.top.later().year} plan"</h3>
+    <h3>"Pins into the {game.top_era.later().year} plan"</h3>
     <ol>
       // A row goes by its ring, so it keeps the keyboard if that's pinned to something else.
-      for fitted in game.pins key fitted.pin.above { <PinRow fitted={fitted}/> }
+      for fitted in sheets.pins key fitted.pin.above { <PinRow fitted={fitted}/> }
       for i, job in ["sets the place", "sets the turn and scale", "tests the other two"] key i {
-        if i >= game.pins.size {
+        if i >= sheets.pins.size {
           <li class="wanted"><span class="socket">"{i + 1}"</span>{job}</li>
         }
       }
@@ -27,7 +28,7 @@ view PinRow(fitted: FittedPin) {
     <span class="head">"{number}"</span>
     <div>
       <div class="ends">
-        "{game.top_sheet.name_of(pin.above)} → {game.sheet_beneath.name_of(pin.below)}"
+        "{sheets.top.name_of(pin.above)} → {sheets.beneath.name_of(pin.below)}"
       </div>
       <small>
         {fitted.strain().name}

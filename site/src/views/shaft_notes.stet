@@ -7,6 +7,7 @@ import ../rules/stack { lit_cells }
 import ../state/drilling
 import ../state/game
 import ../state/saves
+import ../state/sheets
 import ../state/starting_again
 import ../words { drilling_advice, glowing_cells, house_name, verdict }
 
@@ -27,7 +28,7 @@ pub view ShaftNotes() {
       </button>
     }
   </div>
-  <p class="sr-only">{glowing_cells(game.lit)}</p>
+  <p class="sr-only">{glowing_cells(sheets.lit)}</p>
   <div role="log">
     for strike in drilling.strikes {
       <p class="strike era-{strike.era.name}">
@@ -35,7 +36,7 @@ pub view ShaftNotes() {
       </p>
     }
   </div>
-  <Narrowing poses={game.poses}/>
+  <Narrowing poses={sheets.poses}/>
 }
 
 pub view SolvedNotes() {

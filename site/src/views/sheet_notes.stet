@@ -6,6 +6,7 @@ import ../state/dials
 import ../state/game
 import ../state/moves
 import ../state/saves
+import ../state/sheets
 import ../state/starting_again
 import ../state/undo
 import ../words { archive_notes, handling_tip }
@@ -14,13 +15,13 @@ import ./help { Brief }
 import ./pin_list { PinList }
 
 pub view SheetNotes() {
-  surveyor = surveyor_of(game.top)
-  is_archive_open = game.work.has_read_archive or game.is_solved
+  surveyor = surveyor_of(game.top_era)
+  is_archive_open = sheets.work.has_read_archive or game.is_solved
 
   if game.progress.sheets.all(work => work.pins.all.is_empty()) { <Brief/> }
-  <hgroup class="era-{game.top.name}">
+  <hgroup class="era-{game.top_era.name}">
     <h2>{surveyor.title}</h2>
-    <p>"{surveyor.signature}, {game.top.year}"</p>
+    <p>"{surveyor.signature}, {game.top_era.year}"</p>
   </hgroup>
   <SheetAdvice/>
   if is_archive_open { <Archive/> }
@@ -48,12 +49,12 @@ fn take_back() {
 
 view Archive() {
   <ul class="archive" aria-label="From the estate's accounts">
-    for note in archive_notes(game.top_sheet, game.sheet_beneath) { <li>{note}</li> }
+    for note in archive_notes(sheets.top, sheets.beneath) { <li>{note}</li> }
   </ul>
 }
 
 view Dials() {
-  pose = game.top_layer.pose
+  pose = sheets.top_layer.pose
   degrees = shortest_turn(pose.degrees.round()).to_int_clamped()
   percent = (pose.scale * 100.0).round().to_int_clamped()
 
@@ -73,7 +74,7 @@ view Dials() {
       type="range"
       min="-180"
       max="179"
-      disabled={game.freedom == :fixed}
+      disabled={sheets.freedom == :fixed}
       value={degrees}
       on.pointerdown={dials.press(event)}
       on.input={dials.set(:turn(value))}
@@ -85,12 +86,12 @@ view Dials() {
       type="range"
       min={smallest_scale * 100.0}
       max={largest_scale * 100.0}
-      disabled={game.freedom == :fixed}
+      disabled={sheets.freedom == :fixed}
       value={percent}
       on.pointerdown={dials.press(event)}
       on.input={dials.set(:scale(value))}
     />
     <span class="reading">"{percent}%"</span>
-    <small>{handling_tip(game.freedom)}</small>
+    <small>{handling_tip(sheets.freedom)}</small>
   </div>
 }
