@@ -2,6 +2,7 @@
 // pressed, so its setting is held back until the press turns out to be a tap or a sideways drag.
 import browser
 import ../rules/pose { Point, Pose, point }
+import ./button_spot
 import ./game
 import ./moves
 import ./saves
@@ -11,56 +12,40 @@ import ./sheets
 // whether a finger scrolls the page.
 const tap_reach = 16.0
 
-// Presses within this many pixels are in the same spot, since a finger never lands twice alike.
-const spot_radius = 24.0
-
 pub type Setting = turn(degrees: Int) | scale(percent: Int)
 
-data Press { pointer: Int, start: Point, may_be_tap: Bool, held: Setting? = none }
+data Contact { pointer: Int, start: Point }
 
-// This is a press that isn't yet known to be meant for its dial.
-var doubted: Press? = none
+// A press only moves down this list, and comes to the end when it's dragged sideways or lifted.
+type Press =
+  // A finger or a pen starts here. The setting is held, and is made if it lifts without straying.
+  | tap_or_drag(Contact, held: Setting?)
+  // It has strayed or been interrupted, or it began where a button was. Settings are dropped.
+  | drag_only(Contact)
+  // Settings are made at once. A mouse starts here, and so do the keys, which need no press.
+  | trusted
 
-// This is where in the window a button was pressed, until there's a press anywhere else. A button
-// can move the notebook, scroll the page or close a dialog, and so bring a dial to its spot.
-var button_spot: Point? = none
+var current = Press.trusted
 
 // A press belongs to the sheet that it began on.
 task let_go {
   restart on saves.number, game.stage
 
-  @doubted = none
-}
-
-// It listens to the document, since a dialog keeps its clicks from the page around it.
-task watch_buttons {
-  document.on_pointerdown(
-    event => if not is_at_button(point(event.client_x, event.client_y)) { @button_spot = none },
-    capture: true,
-  )
-
-  document.on_click(event => {
-    is_on_button = event.target?.as<Element>()?.closest("button, a") is not none
-
-    // A key's click counts 0, and has no spot.
-    if is_on_button and event.detail > 0 { @button_spot = point(event.client_x, event.client_y) }
-  }, capture: true)
-
-  await sleep(forever)
-}
-
-fn is_at_button(at: Point) -> Bool {
-  @button_spot is some(spot) and (at - spot).length() <= spot_radius
+  @current = :trusted
 }
 
 fn spot_of(event: PointerEvent) -> Point { point(event.client_x, event.client_y) }
 
 pub fn press(event: PointerEvent) {
   if event.button != 0 { return }
-  is_stray = is_at_button(spot_of(event))
-  may_scroll = event.touch or event.pen
-  begun = Press { pointer: event.id, start: spot_of(event), may_be_tap: not is_stray }
-  @doubted = if is_stray or may_scroll { begun } else { none }
+  contact = Contact { pointer: event.id, start: spot_of(event) }
+  @current = if button_spot.covers(contact.start) {
+    :drag_only(contact)
+  } else if event.touch or event.pen {
+    :tap_or_drag(contact, none)
+  } else {
+    :trusted
+  }
 }
 
 // A touch that can't be canceled has landed on a page that's still scrolling, and only stops it.
@@ -69,28 +54,35 @@ pub fn touch(handle: EventHandle) {
 }
 
 pub fn move(event: PointerEvent) {
-  begun = @doubted else return
-  if event.id != begun.pointer { return }
-  travel = spot_of(event) - begun.start
-  if travel.length() > tap_reach { rule_out_tap() }
-  if travel.x.abs() > max(travel.y.abs(), tap_reach) { @doubted = none }
+  :tap_or_drag(contact, _) | :drag_only(contact) = @current else return
+  if event.id != contact.pointer { return }
+  travel = spot_of(event) - contact.start
+  if travel.x.abs() > max(travel.y.abs(), tap_reach) {
+    @current = :trusted
+  } else if travel.length() > tap_reach {
+    rule_out_tap()
+  }
 }
 
 pub fn rule_out_tap() {
-  if edit @doubted is some(doubted) { doubted.may_be_tap = false }
+  if @current is :tap_or_drag(contact, _) { @current = :drag_only(contact) }
 }
 
 pub fn lift() {
-  ended = @doubted.take() else return
-  if ended.may_be_tap and ended.held is some(setting) { set(setting) }
+  if @current is :tap_or_drag(_, some(held)) { set(held) }
+  @current = :trusted
 }
 
-pub fn set(setting: Setting) {
-  if edit @doubted is some(doubted) {
-    doubted.held = setting
-    return
+// The browser has moved a dial's knob to this setting, which the player may not have meant.
+pub fn propose(setting: Setting) {
+  match @current {
+    :tap_or_drag(contact, _) => @current = :tap_or_drag(contact, setting)
+    :drag_only(_) => {}
+    :trusted => set(setting)
   }
+}
 
+fn set(setting: Setting) {
   pose = sheets.top_layer.pose
   moves.move_to(match setting {
     :turn(degrees) => Pose { ..pose, degrees: F64(degrees) }

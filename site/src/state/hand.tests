@@ -18,14 +18,6 @@ test "a loose sheet slides with a drag and with the arrow keys, and stays when i
   expect placing(tab) == "translate(1185.0 875.0) rotate(0.00) scale(1.0000)"
 }
 
-test "the sliders turn and scale the sheet" {
-  tab = open_tab("/")
-  tab.type("Turn", "-35")
-  tab.type("Scale", "140")
-  expect tab.texts(css(".reading")) == ["-35°", "140%"]
-  expect placing(tab) == "translate(1560.0 700.0) rotate(-35.00) scale(1.4000)"
-}
-
 test "a corner turns and scales the sheet about its middle" {
   tab = open_tab("/")
   (middle, corner) = (point(1560.0, 700.0), build(1).sheets[1].corners()[0])

@@ -55,8 +55,6 @@ view Archive() {
 
 view Dials() {
   pose = sheets.top_layer.pose
-  degrees = shortest_turn(pose.degrees.round()).to_int_clamped()
-  percent = (pose.scale * 100.0).round().to_int_clamped()
 
   // A finger that scrolls the page has its pointer canceled, but can move a dial until it lifts.
   <div
@@ -68,30 +66,39 @@ view Dials() {
     on.touchend={dials.lift()}
     on.touchcancel={dials.lift()}
   >
-    <label for="turn">"Turn"</label>
-    <input
+    <Dial
       id="turn"
-      type="range"
-      min="-180"
-      max="179"
-      disabled={sheets.freedom == :fixed}
-      value={degrees}
-      on.pointerdown={dials.press(event)}
-      on.input={dials.set(:turn(value))}
+      label="Turn"
+      range={(-180, 179)}
+      reading={shortest_turn(pose.degrees.round()).to_int_clamped()}
+      unit="°"
+      on.slide={dials.propose(:turn(value))}
     />
-    <span class="reading">"{degrees}°"</span>
-    <label for="scale">"Scale"</label>
-    <input
+    <Dial
       id="scale"
-      type="range"
-      min={smallest_scale * 100.0}
-      max={largest_scale * 100.0}
-      disabled={sheets.freedom == :fixed}
-      value={percent}
-      on.pointerdown={dials.press(event)}
-      on.input={dials.set(:scale(value))}
+      label="Scale"
+      range={(percent_of(smallest_scale), percent_of(largest_scale))}
+      reading={percent_of(pose.scale)}
+      unit="%"
+      on.slide={dials.propose(:scale(value))}
     />
-    <span class="reading">"{percent}%"</span>
     <small>{handling_tip(sheets.freedom)}</small>
   </div>
+}
+
+fn percent_of(scale: F64) -> Int { (scale * 100.0).round().to_int_clamped() }
+
+view Dial(id: Literal, label: Str, range: (Int, Int), reading: Int, unit: Str, on.slide: Int) {
+  <label for={id}>{label}</label>
+  <input
+    id={id}
+    type="range"
+    min={range.0}
+    max={range.1}
+    disabled={sheets.freedom == :fixed}
+    value={reading}
+    on.pointerdown={dials.press(event)}
+    on.input={on.slide(value)}
+  />
+  <span class="reading">"{reading}{unit}"</span>
 }
