@@ -23,6 +23,21 @@ pub fn holds(outer: BoundingBox, inner: BoundingBox) -> Bool {
     and outer.y <= inner.y <= outer.y + outer.height - inner.height
 }
 
+// Unlike `bounding_boxes`, this allows there to be none.
+pub fn boxes(tab: BrowserTab, target: Str) -> List<BoundingBox> {
+  if tab.is_visible(target) { tab.bounding_boxes(target) } else { [] }
+}
+
+// Counts the rings that are wholly on the glass, with no other ring over their middles.
+pub fn count_in_reach(tab: BrowserTab, selector: Str) -> Int {
+  glass = tab.bounding_box(css(".glass"))
+  rings = tab.bounding_boxes(css(selector))
+  rings.count(ring => {
+    over_it = rings.count(other => (middle(other) - middle(ring)).length() <= other.width / 2.0)
+    over_it == 1 and holds(glass, ring)
+  })
+}
+
 pub fn drag(tab: BrowserTab, from: Point, to: Point) {
   tab.point_at(light_table, from.x, from.y)
   tab.pointer_down()

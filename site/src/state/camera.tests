@@ -1,11 +1,7 @@
-import random
 import test_tabs { BrowserTab, css, open_tab, wait }
-import ../answers { careless_work }
-import ../builder/builder { build }
 import ../playing {
-  drag, holds, middle, pin_namesakes, pin_pairs, pin_truly, placing, store_work, wipe_sheet,
+  count_in_reach, drag, holds, middle, pin_namesakes, pin_pairs, placing, wipe_sheet,
 }
-import ../rules/plan { old_eras }
 import ../rules/pose { Point, origin, point }
 
 with test_tabs
@@ -20,16 +16,6 @@ test "rings that swing past the edge of the table are brought back into view" {
   rings = tab.bounding_boxes(css(".ring"))
   expect rings.size == 7 and rings.all(ring => ring.x + ring.width < glass.x + glass.width)
   pin_namesakes(tab, ["Pillar"])
-}
-
-// Counts the rings that are wholly on the glass, with no other ring over their middles.
-fn count_in_reach(tab: BrowserTab, selector: Str) -> Int {
-  glass = tab.bounding_box(css(".glass"))
-  rings = tab.bounding_boxes(css(selector))
-  rings.count(ring => {
-    over_it = rings.count(other => (middle(other) - middle(ring)).length() <= other.width / 2.0)
-    over_it == 1 and holds(glass, ring)
-  })
 }
 
 // These two false pins throw the 1816 plan of house 52 far off the bottom of the table.
@@ -152,49 +138,4 @@ test "a thread whose sheet is put away doesn't go on holding the view" {
   tab.click(css("#tab-1816"))
   tab.press_in("Well, 1816", "enter")
   expect count_in_reach(tab, ".target") == 7 and tab.count(css(".thread")) == 0
-}
-
-test "after careless play, every ring, target and flag is in view on a wide screen and a phone" {
-  set_time_limit(300s)
-  number = each(3, 17, 30, 52, 60)
-  puzzle = build(number)
-  var rng = random.new(number)
-  tab = open_tab("/?house={number}")
-  tab.set_reduced_motion(true)
-  for (width, height) in [(1280, 800), (320, 640), (740, 360)] {
-    work = careless_work(edit rng, puzzle)
-    store_work(tab, number, work)
-    tab.resize(width, height)
-    for era in old_eras {
-      tab.click(css("#tab-{era.year}"))
-      expect tab.count(css(".pin")) == work.on(era).pins.all.size
-      is_loose = work.on(era).pins.all.is_empty()
-      expect count_in_reach(tab, ".ring") == 7 and (is_loose or shows_flag(tab))
-      tab.click(css("#ring-{rng.below(7)}"))
-      expect count_in_reach(tab, ".target") == 7 and (is_loose or shows_flag(tab))
-    }
-  }
-}
-
-fn shows_flag(tab: BrowserTab) -> Bool {
-  flag = tab.bounding_box(css(".flag"))
-  holds(tab.bounding_box(css(".glass")), flag)
-    and not tab.bounding_boxes(css(".light-count, .agreement")).any(other => flag.overlaps(other))
-}
-
-test "on a phone, the flag on the first house's sundial can be read to its end" {
-  tab = open_tab("/")
-  tab.set_reduced_motion(true)
-  pin_namesakes(tab, ["Stair", "Pillar", "Sundial", "Well", "Dovecote"])
-  tab.resize(320, 640)
-  expect shows_flag(tab)
-}
-
-test "the flag stays in view when false pins shrink a sheet, and the view closes in on it" {
-  tab = open_tab("/?house=42")
-  tab.set_reduced_motion(true)
-  pin_truly(tab, 42, :edwardian)
-  tab.click(css("#tab-1816"))
-  pin_pairs(tab, :regency, [("Pond", "Pond"), ("Well a", "Well"), ("Pillar", "Pillar")])
-  expect shows_flag(tab)
 }

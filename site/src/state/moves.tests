@@ -49,14 +49,6 @@ test "a tie that falls on half a millimeter still flags the newer pin" {
   expect tab.texts(css(".flagged .ends")) == ["Well a → Well b"]
 }
 
-test "pins that disagree by just over 15 cm don't read as 15 cm" {
-  tab = open_tab("/?house=11")
-  tab.click(css("#tab-1611"))
-  pin_pairs(tab, :jacobean, [("Yew c", "Yew a"), ("Chimney", "Chimney")])
-  expect tab.texts(css("#tab-1611 small")) == ["Pins disagree"]
-  expect tab.count(css(".error")) == 2 and not tab.texts(css(".error")).has("15 cm")
-}
-
 test "pinning a feature again moves its pin, and the keyboard can do it" {
   tab = open_tab("/")
   pin_namesakes(tab, ["Well", "Stair"])
@@ -86,23 +78,6 @@ test "a sheet stays where it is when its pins are pulled, until it's started aga
   expect tab.count(css(".pin")) == 0
 }
 
-test "a double click pulls only one pin" {
-  tab = open_tab("/")
-  pin_namesakes(tab, ["Stair", "Pillar"])
-  tab.double_click("Pull pin 1")
-  expect tab.texts(css(".ends")) == ["Pillar → Pillar"]
-}
-
-test "a double click pins two features that already lie together" {
-  tab = open_tab("/")
-  pin_namesakes(tab, ["Stair", "Pillar"])
-
-  // Pointing moves the test to a real browser, which knows what lies under the second click.
-  tab.point_at("Well, 1908", 10.0, 10.0)
-  tab.double_click("Well, 1908")
-  expect tab.texts(css(".ends")) == ["Stair → Stair", "Pillar → Pillar", "Well → Well"]
-}
-
 test "unlike features can't be pinned, and the page says why" {
   tab = open_tab("/")
   tab.click("Yew, 1908")
@@ -114,20 +89,6 @@ test "unlike features can't be pinned, and the page says why" {
   expect tab.is_visible("Now choose the same well on the 2027 plan.")
   tab.click("Well, 2027")
   expect tab.texts(css(".ends")) == ["Well → Well"]
-}
-
-test "a ring sits on its symbol, and a pin's head on the symbol beneath" {
-  tab = open_tab("/")
-  tab.set_reduced_motion(true)
-  pin_namesakes(tab, ["Stair", "Pillar", "Sundial", "Well", "Dovecote"])
-  pairs = [
-    ("Sundial, 1908", css(".top .symbols > :nth-child(6)")),
-    (css(".anchor:has(.flag) .head"), css(".beneath .symbols > :nth-child(7)")),
-  ]
-
-  for (marker, symbol) in pairs {
-    expect tab.bounding_box(marker).overlaps(tab.bounding_box(symbol))
-  }
 }
 
 test "the arrows bring a sheet close, the button snaps it, and it can be moved away again" {

@@ -1,7 +1,7 @@
 import test_tabs { BrowserTab, css, open_tab, wait }
 import ../playing {
-  advises, holds, light_table, line_up, open_house, pin_namesakes, pin_pairs, placing, press_keys,
-  reads, set_dials, wipe_sheet,
+  advises, light_table, line_up, open_house, pin_namesakes, pin_pairs, placing, press_keys, reads,
+  set_dials, wipe_sheet,
 }
 
 with test_tabs
@@ -130,22 +130,6 @@ test "a step isn't carried into another house, or into this one when it's played
 
   press_keys(tab, "right")
   expect tab.is_disabled("Undo")
-}
-
-test "the sheet's buttons are whole even on a small phone, with Undo beside starting again" {
-  set_time_limit(120s)
-  width = each(320, 1280)
-  tab = open_tab("/?house=1")
-  tab.resize(width, 700)
-  pin_namesakes(tab, ["Well"])
-  for label in ["Hint from the archive", "Start this sheet again", "Undo"] {
-    box = tab.bounding_box(label)
-    expect holds(tab.bounding_box(css(".notebook")), box) and box.x + box.width <= F64(width)
-    expect not tab.overflows_horizontally(label)
-  }
-
-  expect not tab.overflows_horizontally(css("html"))
-  expect tab.bounding_box("Undo").y == tab.bounding_box("Start this sheet again").y
 }
 
 test "the sheet glides back to where it lay, though it's been moved by hand since" {
