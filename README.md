@@ -217,8 +217,8 @@ The proved rules here are for when the sheet and the view are at rest.
   points at the ring that it would be tied to. Such a ring always shows its name, which is drawn on
   top, and other names make way for it. If the view has left that ring behind, its name waits at the
   edge of the glass.
-- **Proved:** Any other name is next to its ring, and clear of the pins' heads, the flag, the count
-  of lit cells and the walls' figure.
+- **Proved:** Unless its ring is singled out, a name is next to that ring, and clear of the pins'
+  heads, the flag, the count of lit cells and the walls' figure.
 
 ### Saved work and the address
 

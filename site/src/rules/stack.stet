@@ -19,7 +19,8 @@ pub fn FittedPin.strain(self) -> Strain { strain_of(@error_mm) }
 
 // How one sheet lies when it's at rest.
 pub data Layer {
-  pose: Pose,  // This takes the paper to the table.
+  // This takes the paper to the table.
+  pose: Pose,
   // This takes the ground, as the sheet shows it, to the ground as the sheet beneath does. So it's
   // how far the sheet is from its true place.
   ground_to_beneath: Pose,

@@ -3,7 +3,6 @@ import ../rules/frame { Frame, Ring }
 import ../rules/pins { Pin }
 import ../rules/pose { Point }
 import ../rules/stack { table_top }
-import ./game
 import ./hand
 import ./picking
 import ./sheets

@@ -8,7 +8,6 @@ import ../rules/pose { Bounds, Point, origin, point }
 import ../rules/rect { Rect }
 import ../rules/stack { FittedPin }
 import ./camera
-import ./game
 import ./picking
 import ./sheets
 import ./thread

@@ -18,9 +18,9 @@ pub view SheetAdvice() {
   <div class="advice">
     <p role="status">{advice_text(@advice, walls.overlay)}</p>
     match @advice {
-      :finish_pin(_) | :no_such_feature(_) => <button on.click={picking.pick(none)}>
-        "Cancel"
-      </button>
+      :finish_pin(_) | :no_such_feature(_) => {
+        <button on.click={picking.pick(none)}>"Cancel"</button>
+      }
       :close => <button class="primary" on.click={snap()}>"Snap to the walls"</button>
       :go_on => {
         <button class="primary" on.click={go_on()}>

@@ -2,7 +2,6 @@
 import ../art/paths { rectangles }
 import ../rules/ground { cell_count, cell_name, cell_size, column_name, columns, rows, square }
 import ../state/drilling
-import ../state/game
 import ../state/sheets
 
 const all_squares = rectangles(List.filled_by(cell_count, cell => square(cell)))

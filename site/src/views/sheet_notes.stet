@@ -5,7 +5,6 @@ import ../rules/pose { shortest_turn }
 import ../state/dials
 import ../state/game
 import ../state/moves
-import ../state/saves
 import ../state/sheets
 import ../state/starting_again
 import ../state/undo
